@@ -1,0 +1,115 @@
+// What each cell of the bowl holds. Only this module can move oil, so it's where oil is kept from
+// being lost, and walls from changing.
+import ./grid { Cell, cell_count }
+
+pub type Oil = Int where it >= 1
+
+// A creature of this size or less can be coated, and a larger one can be cut.
+pub const largest_small = 3
+
+// One oil creature. It stays where it is for the next `rest` turns.
+pub data Drop { size: Oil, rest: Size = 0 }
+
+pub fn Drop.is_small(self) -> Bool { @size <= largest_small }
+
+pub type Tile = wet | drop(Drop) | wall(Oil)
+
+pub fn Tile.oil(self) -> Int {
+  match self {
+    :wet => 0
+    :drop(drop) => drop.size
+    :wall(oil) => oil
+  }
+}
+
+pub fn Tile.admits_oil(self) -> Bool { self is not :wall(_) }
+
+pub type Mixture {
+  pub readonly tiles: [Tile; cell_count] = [:wet; cell_count],
+  pub readonly poured: Int = 0,
+}
+  // Oil is never lost.
+  claim @tiles.sum(tile => tile.oil()) == @poured
+
+pub fn Mixture.new() -> Mixture { Mixture {} }
+
+// The two have just the same walls, each with the same oil in it.
+pub spec fn same_walls(a: Mixture, b: Mixture) -> Bool {
+  every cell in 0..cell_count {
+    if a.tiles[cell] is :wall(_) or b.tiles[cell] is :wall(_) { a.tiles[cell] == b.tiles[cell] }
+  }
+}
+
+pub fn Mixture.drop_at(self, cell: Cell) -> Drop? {
+  if @tiles[cell] is :drop(drop) { drop } else { none }
+}
+
+pub fn Mixture.drop_cells(self) -> List<Cell> {
+  grid.cells.filter(cell => @tiles[cell] is :drop(_))
+}
+
+pub fn Mixture.set_oil(self) -> Int {
+  @tiles.sum(tile => if tile is :wall(oil) { oil } else { 0 })
+}
+
+// Returns what a tile holds once a creature has arrived on it. Creatures that meet always merge.
+fn joined(tile: Tile, arriving: Drop) -> Tile {
+  require tile.admits_oil()
+  claim result is :drop(drop) and drop.size == tile.oil() + arriving.size
+
+  :drop(resident) = tile else return :drop(arriving)
+  :drop(Drop { size: resident.size + arriving.size, rest: resident.rest })
+}
+
+pub fn Mixture.pour(edit self, cell: Cell, drop: Drop) {
+  require @tiles[cell].admits_oil()
+  claim @poured == old @poured + drop.size and same_walls(self, old self)
+  claim @tiles[cell] is :drop(landed) and landed.size == (old @tiles)[cell].oil() + drop.size
+
+  @tiles[cell] = joined(@tiles[cell], drop)
+  @poured += drop.size
+}
+
+pub fn Mixture.slide(edit self, from: Cell, to: Cell) {
+  require from != to and @tiles[to].admits_oil()
+  claim @poured == old @poured and same_walls(self, old self)
+
+  drop = @drop_at(from) else panic("only a creature can slide")
+  @tiles[from] = :wet
+  @tiles[to] = joined(@tiles[to], drop)
+}
+
+// Leaves the smaller half of a large creature where it was, and puts the other on a wet cell. Both
+// rest for a turn, or the far one would slide straight back into the near one.
+pub fn Mixture.cut(edit self, cell: Cell, spill: Cell) {
+  require @tiles[cell] is :drop(large) and not large.is_small() and @tiles[spill] is :wet
+  claim @poured == old @poured and same_walls(self, old self)
+  claim @tiles[cell] is :drop(near) and near.size < (old @tiles)[cell].oil()
+  claim @tiles[spill] is :drop(far) and far.size < (old @tiles)[cell].oil()
+
+  drop = @drop_at(cell) else panic("only a creature can be cut")
+  half = drop.size / 2
+  rest = max(drop.rest, 1)
+  @tiles[cell] = :drop(Drop { ..drop, size: half, rest })
+  @tiles[spill] = :drop(Drop { ..drop, size: drop.size - half, rest })
+}
+
+pub fn Mixture.coat(edit self, cell: Cell) {
+  require @tiles[cell] is :drop(small) and small.is_small()
+  claim @poured == old @poured
+  claim @tiles[cell] is :wall(oil) and oil == (old @tiles)[cell].oil()
+  claim every other in 0..cell_count {
+    if other != cell { @tiles[other] == (old @tiles)[other] }
+  }
+
+  @tiles[cell] = :wall(@tiles[cell].oil())
+}
+
+// Takes a turn off the rest of the creature in this cell.
+pub fn Mixture.recover(edit self, cell: Cell) {
+  claim @poured == old @poured and same_walls(self, old self)
+
+  if @tiles[cell] is :drop(drop) and drop.rest > 0 {
+    @tiles[cell] = :drop(Drop { ..drop, rest: drop.rest - 1 })
+  }
+}

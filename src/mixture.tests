@@ -1,0 +1,35 @@
+fn with_drops(drops: [(Cell, Oil)]) -> Mixture {
+  var mixture = Mixture.new()
+  for (cell, size) in drops { mixture.pour(cell, Drop { size }) }
+  mixture
+}
+
+fn Mixture.sizes(self) -> List<(Cell, Int)> {
+  @drop_cells().map(cell => (cell, @tiles[cell].oil()))
+}
+
+test "creatures that meet merge, by sliding or by being poured" {
+  var mixture = with_drops([(50, 2), (51, 3)])
+  mixture.slide(50, 51)
+  expect mixture.sizes() == [(51, 5)]
+
+  mixture.pour(51, Drop { size: 4 })
+  expect mixture.sizes() == [(51, 9)] and mixture.poured == 9
+}
+
+test "a cut leaves the smaller half in place, and both halves rest for one turn" {
+  var mixture = with_drops([(50, 7)])
+  mixture.cut(50, 51)
+  expect mixture.drop_at(50) == Drop { size: 3, rest: 1 }
+  expect mixture.drop_at(51) == Drop { size: 4, rest: 1 }
+
+  mixture.recover(50)
+  expect mixture.drop_at(50) == Drop { size: 3 }
+}
+
+test "a coated creature's oil is in its wall" {
+  var mixture = with_drops([(50, 3), (60, 5)])
+  mixture.coat(50)
+  expect mixture.tiles[50] == :wall(3) and mixture.sizes() == [(60, 5)]
+  expect mixture.set_oil() == 3 and mixture.poured == 8
+}
