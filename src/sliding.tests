@@ -1,0 +1,45 @@
+import ./pictures
+
+fn after(turns: Int, picture: Str) -> Text {
+  var mixture = Mixture.new()
+  you = pictures.paint(edit mixture, picture)
+  for _ in 0..turns { _ = advance(edit mixture, you) }
+  pictures.redraw(picture, mixture, you)
+}
+
+fn first_advance(picture: Str) -> Advance {
+  var mixture = Mixture.new()
+  you = pictures.paint(edit mixture, picture)
+  advance(edit mixture, you)
+}
+
+test "a creature takes one step a turn, and stops beside you" {
+  expect after(1, "@ . . 2") == "@ . 2 ."
+  expect after(5, "@ . . 2") == "@ 2 . ."
+}
+
+test "it closes the longer gap first" {
+  expect after(1, "@ . . / . . 2") == "@ . . / . 2 ."
+  expect after(1, "@ . / . . / . 2") == "@ . / . 2 / . ."
+}
+
+test "it goes round walls, and stays put if it's shut in" {
+  expect after(3, ". # . / @ # 2 / . . .") == ". # . / @ # . / 2 . ."
+  expect after(3, ". . # . / @ # 2 # / . . # .") == ". . # . / @ # 2 # / . . # ."
+}
+
+test "a follower merges with its leader only once the leader stops" {
+  expect after(1, "@ . 2 3") == "@ 2 3 ."
+  expect after(2, "@ . 2 3") == "@ 5 . ."
+  expect first_advance("@ 2 3").merges == [pictures.at(1, 0)]
+}
+
+test "two creatures that step into one cell merge" {
+  expect after(1, ". # 1 . / @ . . 2") == ". # . . / @ . 3 ."
+}
+
+test "only creatures that were already beside you drink" {
+  expect first_advance("2 @ . 1").drunk == 1
+  expect first_advance("2 @ 1").drunk == 2
+  expect first_advance("@ . / . 1").drunk == 0
+}
