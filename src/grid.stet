@@ -14,6 +14,11 @@ pub table Direction | dx: Int | dy: Int {
   right             | 1       | 0
 }
 
+pub fn Direction.turned_left(self) -> Direction { Direction.all[(Int(self) + 1) % 4] }
+pub fn Direction.turned_right(self) -> Direction { Direction.all[(Int(self) + 3) % 4] }
+
+pub const center: Cell = cell_count / 2
+
 const insets = [3, 1, 0, 0, 0, 1, 3]
 
 // Returns how many cells the bowl's curve takes off each end of a row.

@@ -12,17 +12,17 @@ pub data Drop { size: Oil, rest: Size = 0 }
 
 pub fn Drop.is_small(self) -> Bool { @size <= largest_small }
 
-pub type Tile = wet | drop(Drop) | wall(Oil)
+pub type Tile = wet | spoon | drop(Drop) | wall(Oil)
 
 pub fn Tile.oil(self) -> Int {
   match self {
-    :wet => 0
+    :wet | :spoon => 0
     :drop(drop) => drop.size
     :wall(oil) => oil
   }
 }
 
-pub fn Tile.admits_oil(self) -> Bool { self is not :wall(_) }
+pub fn Tile.admits_oil(self) -> Bool { self is :wet | :drop(_) }
 
 pub type Mixture {
   pub readonly tiles: [Tile; cell_count] = [:wet; cell_count],
@@ -31,7 +31,13 @@ pub type Mixture {
   // Oil is never lost.
   claim @tiles.sum(tile => tile.oil()) == @poured
 
-pub fn Mixture.new() -> Mixture { Mixture {} }
+pub fn Mixture.new(spoon: Cell) -> Mixture {
+  claim result.poured == 0
+
+  var mixture = Mixture {}
+  mixture.tiles[spoon] = :spoon
+  mixture
+}
 
 // The two have just the same walls, each with the same oil in it.
 pub spec fn same_walls(a: Mixture, b: Mixture) -> Bool {

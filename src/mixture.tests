@@ -1,5 +1,5 @@
 fn with_drops(drops: [(Cell, Oil)]) -> Mixture {
-  var mixture = Mixture.new()
+  var mixture = Mixture.new(spoon: 45)
   for (cell, size) in drops { mixture.pour(cell, Drop { size }) }
   mixture
 }

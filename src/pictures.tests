@@ -6,6 +6,9 @@ import ./mixture { Drop, Mixture }
 // A picture's top left cell is (3, 1), so one of up to 9 by 6 cells fits in the bowl.
 pub fn at(x: Int, y: Int) -> Cell { grid.cell_at(x + 3, y + 1) else panic("outside the bowl") }
 
+// This is at the left rim, outside every picture.
+pub const far_spoon: Cell = 45
+
 fn words_by_cell(picture: Str) -> List<List<(Cell, Text)>> {
   var rows = List<List<(Cell, Text)>>()
   for y, line in picture.split('/').list() {
@@ -46,6 +49,7 @@ pub fn redraw(picture: Str, mixture: Mixture, you: Cell) -> Text {
 fn word_for(mixture: Mixture, cell: Cell, you: Cell) -> Text {
   match mixture.tiles[cell] {
     :wet => if cell == you { "@" } else { "." }
+    :spoon => "S"
     :wall(_) => "#"
     :drop(drop) => "{drop.size}"
   }

@@ -1,14 +1,14 @@
 import ./pictures
 
 fn after(turns: Int, picture: Str) -> Text {
-  var mixture = Mixture.new()
+  var mixture = Mixture.new(pictures.far_spoon)
   you = pictures.paint(edit mixture, picture)
   for _ in 0..turns { _ = advance(edit mixture, you) }
   pictures.redraw(picture, mixture, you)
 }
 
 fn first_advance(picture: Str) -> Advance {
-  var mixture = Mixture.new()
+  var mixture = Mixture.new(pictures.far_spoon)
   you = pictures.paint(edit mixture, picture)
   advance(edit mixture, you)
 }

@@ -1,0 +1,141 @@
+// The rules of a turn: your move, then the oil's, and then whether the game has ended.
+import ./grid { Cell, Direction, Distances, cell_count }
+import ./mixture { Drop, Mixture }
+import ./sliding
+
+// The sauce breaks when a creature is larger than this.
+pub const size_limit = 9
+
+// The sauce is set when this much oil is in walls.
+pub const oil_to_set = 70
+pub const starting_yolk = 40
+
+pub type Move = go(Direction) | wait
+
+// What a move comes to, given what's in its way.
+pub type Action = step(Cell) | coat(Cell) | cut(cell: Cell, spill: Cell) | escape | wait
+
+pub type Refusal = game_over | rim | wall | no_room_to_cut | not_set
+pub type Ending = escaped | broke | spent | sealed
+pub type Event = coated(Drop) | cut(Drop) | set | merged(Drop) | drunk(Size)
+
+pub type Game {
+  pub readonly mixture: Mixture,
+  pub readonly you: Cell,
+  pub readonly spoon: Cell,
+  pub readonly yolk: Size = starting_yolk,
+  pub readonly turn: Size = 0,
+  pub readonly ending: Ending? = none,
+}
+
+pub fn Game.new(spoon: Cell) -> Game {
+  Game { mixture: Mixture.new(spoon), you: grid.center, spoon }
+}
+
+pub fn Game.is_set(self) -> Bool { @mixture.set_oil() >= oil_to_set }
+
+// Returns the length of the wet thread from each cell to the spoon. Creatures don't block it, since
+// they may yet move.
+pub fn Game.steps_to_spoon(self) -> Distances {
+  grid.distances(@spoon, cell => @mixture.tiles[cell] is not :wall(_))
+}
+
+// Returns where the far half of a cut creature goes: straight back if it can, or else to a side.
+fn Game.spill_cell(self, cell: Cell, direction: Direction) -> Cell? {
+  for way in [direction, direction.turned_left(), direction.turned_right()] {
+    if grid.neighbor(cell, way) is some(spill) and @mixture.tiles[spill] is :wet { return spill }
+  }
+
+  none
+}
+
+pub fn Game.action_for(self, move: Move) -> Action {
+  if @ending is not none { fail Refusal.game_over }
+  :go(direction) = move else return :wait
+  cell = grid.neighbor(@you, direction) else fail Refusal.rim
+  match @mixture.tiles[cell] {
+    :wet => :step(cell)
+    :wall(_) => fail Refusal.wall
+    :spoon => if @is_set() { :escape } else { fail Refusal.not_set }
+    :drop(drop) if drop.is_small() => :coat(cell)
+    :drop(_) => :cut(cell, @spill_cell(cell, direction) else fail Refusal.no_room_to_cut)
+  }
+}
+
+fn Game.drop_in(self, cell: Cell) -> Drop { @mixture.drop_at(cell) else panic("no creature there") }
+
+// You can lose only the yolk that you have.
+fn Game.lose_yolk(edit self, amount: Size) { @yolk -= min(amount, @yolk) }
+
+fn Game.act(edit self, action: Action, edit events: List<Event>) {
+  match action {
+    :step(cell) => @you = cell
+    :escape => @you = @spoon
+    :wait => {}
+    :cut(cell, spill) => {
+      events.push(:cut(@drop_in(cell)))
+      @mixture.cut(cell, spill)
+    }
+    :coat(cell) => {
+      was_set = @is_set()
+      events.push(:coated(@drop_in(cell)))
+      @mixture.coat(cell)
+      @lose_yolk(1)
+      if @is_set() and not was_set { events.push(:set) }
+    }
+  }
+}
+
+fn Game.move_oil(edit self, edit events: List<Event>) {
+  advance = sliding.advance(edit @mixture, @you)
+  for cell in advance.merges { events.push(:merged(@drop_in(cell))) }
+  if advance.drunk > 0 { events.push(:drunk(advance.drunk)) }
+  @lose_yolk(advance.drunk)
+}
+
+fn Game.judge(self) -> Ending? {
+  if @mixture.tiles.any(tile => tile is :drop(drop) and drop.size > size_limit) { return :broke }
+  if @yolk == 0 { return :spent }
+  if @you == @spoon { return :escaped }
+  if @steps_to_spoon()[@you] == grid.unreachable { return :sealed }
+  none
+}
+
+// Plays one turn and returns what happened in it, or fails with the reason that it can't be played.
+pub fn Game.play(edit self, move: Move) -> List<Event> {
+  // A refused move costs nothing.
+  claim if fails { self == old self }
+
+  // Yolk only dwindles.
+  claim @yolk <= old @yolk
+
+  // A wall is forever.
+  claim every cell in 0..cell_count {
+    if (old @mixture).tiles[cell] is :wall(_) { @mixture.tiles[cell] == (old @mixture).tiles[cell] }
+  }
+
+  // A new wall was a small creature beside you, and it cost you yolk.
+  claim every cell in 0..cell_count {
+    if @mixture.tiles[cell] is :wall(_) and (old @mixture).tiles[cell] is not :wall(_) {
+      (old @mixture).tiles[cell] is :drop(drop)
+        and drop.size <= 3
+        and grid.steps_apart(cell, old @you) == 1
+        and (@yolk < old @yolk or @yolk == 0)
+    }
+  }
+
+  // The sauce breaks exactly when a creature is past the limit.
+  claim if succeeds {
+    (@ending is some(:broke)) == any cell in 0..cell_count {
+      @mixture.tiles[cell] is :drop(drop) and drop.size > size_limit
+    }
+  }
+
+  action = @action_for(move)
+  var events = List<Event>()
+  @act(action, edit events)
+  if action is not :escape { @move_oil(edit events) }
+  @turn += 1
+  @ending = @judge()
+  events
+}

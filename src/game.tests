@@ -1,0 +1,91 @@
+import ./pictures
+
+fn staged(picture: Str) -> Game {
+  var game = Game.new(pictures.far_spoon)
+  game.you = pictures.paint(edit game.mixture, picture)
+  game
+}
+
+fn played(picture: Str, moves: [Move]) -> Game {
+  var game = staged(picture)
+  for move in moves { _ = game.play(move) }
+  game
+}
+
+fn after(picture: Str, moves: [Move]) -> Text {
+  game = played(picture, moves)
+  pictures.redraw(picture, game.mixture, game.you)
+}
+
+const right: Move = :go(:right)
+const left: Move = :go(:left)
+
+test "the map begins empty" {
+  game = Game.new(pictures.far_spoon)
+  expect game.mixture.tiles.all(tile => tile is :wet | :spoon)
+}
+
+test "oil takes a step for each of yours" {
+  expect after("@ . . . . 2", [right]) == ". @ . . 2 ."
+  expect after("@ . . . . 2", [:wait]) == "@ . . . 2 ."
+}
+
+test "coating a small creature makes a wall, for one yolk" {
+  expect after("@ 3", [right]) == "@ #"
+  expect played("@ 3", [right]).yolk == starting_yolk - 1
+}
+
+test "cutting a large creature is free, and there's time to coat the near half" {
+  expect after("@ 4 .", [right]) == "@ 2 2"
+  expect played("@ 4 .", [right]).yolk == starting_yolk
+  expect after(". . . / @ 7 .", [right, right]) == ". . 4 / @ # ."
+}
+
+test "the far half spills to a side if it must, and with no room there's no cut" {
+  expect after(". . . / @ 5 # / . . .", [right]) == ". 3 . / @ 2 # / . . ."
+  expect after(". # . / @ 5 # / . . .", [right]) == ". # . / @ 2 # / . 3 ."
+  expect after(". # . / @ 5 1 / . # .", [right]) fails :no_room_to_cut
+}
+
+test "you can't walk into a wall or over the rim, or move once it's over" {
+  expect played("@ #", [right]) fails :wall
+  expect played("@", [:go(:up), :go(:up)]) fails :rim
+  expect played("@ 5 5", [:wait, :wait]) fails :game_over
+}
+
+test "a creature of the limit's size is safe, and one more breaks the sauce" {
+  expect played("@ 5 4", [:wait]).ending is none
+  expect played("@ 5 5", [:wait]).ending == :broke
+}
+
+test "creatures beside you drink until nothing is left" {
+  var game = staged("1 @ 1")
+  game.yolk = 3
+  expect game.play(:wait) == [:drunk(2)] and game.yolk == 1 and game.ending is none
+  _ = game.play(:wait)
+  expect game.yolk == 0 and game.ending == :spent
+}
+
+test "a wall that cuts the last thread loses, but a creature in the gap doesn't" {
+  dead_end = ". # . / # @ 1 / . # ."
+  expect played(dead_end, [:wait]).ending is none
+  expect played(dead_end, [right]).ending == :sealed
+}
+
+test "the spoon takes you only once the sauce is set" {
+  var game = staged(". / . / @")
+  for _ in 0..2 { _ = game.play(left) }
+  expect game.play(left) fails :not_set
+
+  for cell in grid.cells.filter(cell => grid.column(cell) > 2).first_items(oil_to_set - 1) {
+    game.mixture.pour(cell, Drop { size: 1 })
+    game.mixture.coat(cell)
+  }
+
+  expect game.play(left) fails :not_set
+
+  game.mixture.pour(game.you - grid.width, Drop { size: 1 })
+  expect game.play(:go(:up)).has(:set)
+  _ = game.play(left)
+  expect game.ending == :escaped
+}
