@@ -1,5 +1,6 @@
-// The rules of a turn: your move, then the oil's, and then whether the game has ended.
+// The rules of a turn: your move, then the oil's, then the pour, and whether the game has ended.
 import ./grid { Cell, Direction, Distances, cell_count }
+import ./jug { Jug }
 import ./mixture { Drop, Mixture }
 import ./sliding
 
@@ -17,7 +18,9 @@ pub type Action = step(Cell) | coat(Cell) | cut(cell: Cell, spill: Cell) | escap
 
 pub type Refusal = game_over | rim | wall | no_room_to_cut | not_set
 pub type Ending = escaped | broke | spent | sealed
-pub type Event = coated(Drop) | cut(Drop) | set | merged(Drop) | drunk(Size)
+pub type Event = coated(Drop) | cut(Drop) | set | merged(Drop) | drunk(Size) | landed(Drop)
+
+pub data Pour { drop: Drop, cell: Cell }
 
 pub type Game {
   pub readonly mixture: Mixture,
@@ -26,10 +29,20 @@ pub type Game {
   pub readonly yolk: Size = starting_yolk,
   pub readonly turn: Size = 0,
   pub readonly ending: Ending? = none,
+  // This lands at the end of the next turn.
+  pub readonly announced: Pour? = none,
+  jug: Jug,
+  served: Size = 0,
+  next_announcement: Int = 0,  // a turn
 }
 
-pub fn Game.new(spoon: Cell) -> Game {
-  Game { mixture: Mixture.new(spoon), you: grid.center, spoon }
+pub fn Game.new(jug: Jug) -> Game {
+  claim result.mixture.poured == 0
+
+  spoon = jug.spoon()
+  var game = Game { mixture: Mixture.new(spoon), you: grid.center, spoon, jug }
+  game.announce()
+  game
 }
 
 pub fn Game.is_set(self) -> Bool { @mixture.set_oil() >= oil_to_set }
@@ -93,6 +106,45 @@ fn Game.move_oil(edit self, edit events: List<Event>) {
   @lose_yolk(advance.drunk)
 }
 
+// A pour is aimed at least this many steps from you. That's out of reach of your one move, so you
+// can't be under it, or have built a wall there, when it lands.
+const pour_clearance = 3
+
+// Returns the cell nearest to `aim` that's clear of you. Where there's a choice, it's one from
+// which oil can reach you, and that no creature can step into first. A merge that you could do
+// nothing about would be unfair.
+fn Game.landing_cell(self, aim: Cell) -> Cell {
+  steps = sliding.steps_to(@you, @mixture)
+  drops = @mixture.drop_cells()
+  grid.cells
+      .filter(
+        cell => @mixture.tiles[cell].admits_oil() and grid.steps_apart(cell, @you) >= pour_clearance
+      )
+      .min_by(
+        cell => (
+          steps[cell] == grid.unreachable,
+          drops.any(other => grid.steps_apart(cell, other) <= 2),
+          grid.steps_apart(cell, aim),
+        )
+      )
+    else panic("there's too little yolk to wall the whole bowl")
+}
+
+fn Game.announce(edit self) {
+  serving = @jug.serving(@served)
+  @announced = Pour { drop: serving.drop, cell: @landing_cell(serving.aim) }
+  @served += 1
+  @next_announcement = @turn + serving.pause
+}
+
+fn Game.land_pour(edit self, edit events: List<Event>) {
+  pour = @announced.take() else return
+  is_merge = @mixture.tiles[pour.cell] is :drop(_)
+  @mixture.pour(pour.cell, pour.drop)
+  events.push(:landed(pour.drop))
+  if is_merge { events.push(:merged(@drop_in(pour.cell))) }
+}
+
 fn Game.judge(self) -> Ending? {
   if @mixture.tiles.any(tile => tile is :drop(drop) and drop.size > size_limit) { return :broke }
   if @yolk == 0 { return :spent }
@@ -124,6 +176,17 @@ pub fn Game.play(edit self, move: Move) -> List<Event> {
     }
   }
 
+  // The only new oil is the pour that was announced, which lands where it said, unless you left.
+  claim if succeeds {
+    if old @announced is some(pour) and @you != @spoon {
+      @mixture.poured == old @mixture.poured + pour.drop.size
+        and @mixture.tiles[pour.cell] is :drop(landed)
+        and landed.size >= pour.drop.size
+    } else if old @announced is none {
+      @mixture.poured == old @mixture.poured
+    }
+  }
+
   // The sauce breaks exactly when a creature is past the limit.
   claim if succeeds {
     (@ending is some(:broke)) == any cell in 0..cell_count {
@@ -134,8 +197,13 @@ pub fn Game.play(edit self, move: Move) -> List<Event> {
   action = @action_for(move)
   var events = List<Event>()
   @act(action, edit events)
-  if action is not :escape { @move_oil(edit events) }
+  if action is not :escape {
+    @move_oil(edit events)
+    @land_pour(edit events)
+  }
+
   @turn += 1
   @ending = @judge()
+  if @ending is none and @turn >= @next_announcement { @announce() }
   events
 }

@@ -1,7 +1,16 @@
 import ./pictures
 
+// Nothing is poured into a staged game.
 fn staged(picture: Str) -> Game {
-  var game = Game.new(pictures.far_spoon)
+  spoon = pictures.far_spoon
+  var game = Game {
+    mixture: Mixture.new(spoon),
+    you: grid.center,
+    spoon,
+    jug: Jug { seed: 0 },
+    next_announcement: Int.max_value(),
+  }
+
   game.you = pictures.paint(edit game.mixture, picture)
   game
 }
@@ -20,8 +29,9 @@ fn after(picture: Str, moves: [Move]) -> Text {
 const right: Move = :go(:right)
 const left: Move = :go(:left)
 
-test "the map begins empty" {
-  game = Game.new(pictures.far_spoon)
+test "the map begins empty, with the first pour announced" (jug: Jug) {
+  game = Game.new(jug)
+  expect game.announced is not none
   expect game.mixture.tiles.all(tile => tile is :wet | :spoon)
 }
 
@@ -88,4 +98,36 @@ test "the spoon takes you only once the sauce is set" {
   expect game.play(:go(:up)).has(:set)
   _ = game.play(left)
   expect game.ending == :escaped
+}
+
+test "a pour lands after your next move, and merges with a creature that has slid there" {
+  picture = "@ . . . . 2"
+  var game = staged(picture)
+  game.announced = Pour { drop: Drop { size: 3 }, cell: pictures.at(4, 0) }
+  expect game.play(:wait) == [:landed(Drop { size: 3 }), :merged(Drop { size: 5 })]
+  expect pictures.redraw(picture, game.mixture, game.you) == "@ . . . 5 ."
+  expect game.announced is none
+}
+
+test "a pour is moved off you, off other oil, and out of a closed pocket" {
+  aim = pictures.at(4, 1)
+  expect staged("@").landing_cell(aim) == aim
+  expect grid.steps_apart(staged(". / . . . . @").landing_cell(aim), aim) == 3
+  expect grid.steps_apart(staged("@ / . . . . 1").landing_cell(aim), aim) == 3
+  expect grid.steps_apart(staged("@ . . . # / . . . # . # / . . . . #").landing_cell(aim), aim) == 2
+}
+
+test "however you play, you never share a cell with oil, and the game ends" (
+  jug: Jug,
+  moves: List<Move>,
+) {
+  var game = Game.new(jug)
+  for turn in 0..1000 {
+    if game.ending is not none { return }
+    move = if moves.is_empty() { Move.wait } else { moves[turn % moves.size] }
+    _ = game.play(move) catch _ { game.play(:wait) }
+    expect game.mixture.tiles[game.you] is not :drop(_) | :wall(_)
+  }
+
+  expect game.ending is not none
 }

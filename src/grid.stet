@@ -52,6 +52,10 @@ pub fn neighbor(cell: Cell, direction: Direction) -> Cell? {
   shifted(cell, direction.dx, direction.dy)
 }
 
+pub fn is_on_rim(cell: Cell) -> Bool {
+  Direction.all.any(direction => neighbor(cell, direction) is none)
+}
+
 // Returns the steps between two cells of an empty bowl.
 pub fn steps_apart(a: Cell, b: Cell) -> Int {
   (column(a) - column(b)).abs() + (row(a) - row(b)).abs()

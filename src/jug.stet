@@ -1,0 +1,48 @@
+// What a seed decides: where the spoon rests, and what's poured, where and when. None of it depends
+// on how you play.
+import random
+import ./grid { Cell }
+import ./mixture { Drop }
+
+// Each draft of a seed is a different bowl.
+pub data Jug { seed: u64, draft: u8 = 0 }
+
+// `aim` is where the cook would like it to land. The next one comes `pause` turns later.
+pub data Serving { drop: Drop, aim: Cell, pause: Int }
+
+// The pouring grows heavier as it goes on. Each stage lasts for `servings_per_stage` servings, and
+// the last lasts forever.
+table Stage | smallest: Int | largest: Int | pause: Int {
+  drip      | 1             | 3            | 4
+  trickle   | 2             | 5            | 5
+  thread    | 3             | 6            | 5
+  stream    | 3             | 7            | 4
+}
+
+const servings_per_stage = 4
+
+fn stage_of(index: Size) -> Stage {
+  Stage.all[min(index / servings_per_stage, Stage.all.size - 1)]
+}
+
+fn Jug.generator(self, stream: Size) -> random.Rng {
+  random.stream(i128(@seed) * 256 + @draft, stream)
+}
+
+pub fn Jug.spoon(self) -> Cell {
+  var rng = @generator(0)
+  rng.choice(grid.cells.filter(cell => is_spoon_rest(cell))) else panic("the bowl has a rim")
+}
+
+// The spoon rests against the rim, well away from where you begin.
+fn is_spoon_rest(cell: Cell) -> Bool {
+  grid.is_on_rim(cell) and grid.steps_apart(cell, grid.center) >= 7
+}
+
+pub fn Jug.serving(self, index: Size) -> Serving {
+  var rng = @generator(index + 1)
+  stage = stage_of(index)
+  size = rng.between(stage.smallest, stage.largest)
+  aim = rng.choice(grid.cells) else panic("the bowl has cells")
+  Serving { drop: Drop { size }, aim, pause: stage.pause }
+}

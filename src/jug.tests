@@ -1,0 +1,16 @@
+import ./game
+
+test "the first serving can be coated, and none breaks the sauce by itself" (jug: Jug, index: u16) {
+  expect jug.serving(0).drop.is_small()
+  expect jug.serving(index).drop.size <= game.size_limit
+}
+
+test "the spoon and every aim are inside the bowl" (jug: Jug, index: u16) {
+  expect grid.cells.has(jug.spoon()) and grid.cells.has(jug.serving(index).aim)
+}
+
+test "seeds and drafts differ" {
+  jugs = [Jug { seed: 1 }, Jug { seed: 2 }, Jug { seed: 1, draft: 1 }]
+  aims = jugs.map(jug => [0, 1, 2, 3].map(index => jug.serving(index).aim))
+  expect Set.of(aims).size == 3
+}
