@@ -31,7 +31,7 @@ pub type Game {
   pub readonly ending: Ending? = none,
   // This lands at the end of the next turn.
   pub readonly announced: Pour? = none,
-  jug: Jug,
+  pub readonly jug: Jug,
   served: Size = 0,
   next_announcement: Int = 0,  // a turn
 }

@@ -54,6 +54,11 @@ pub fn Mixture.drop_cells(self) -> List<Cell> {
   grid.cells.filter(cell => @tiles[cell] is :drop(_))
 }
 
+// Returns 0 if there are no creatures.
+pub fn Mixture.largest_size(self) -> Int {
+  @drop_cells().map(cell => @tiles[cell].oil()).max() else 0
+}
+
 pub fn Mixture.set_oil(self) -> Int {
   @tiles.sum(tile => if tile is :wall(oil) { oil } else { 0 })
 }

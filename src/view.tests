@@ -1,0 +1,38 @@
+import ./game { Move }
+import ./jug { Jug }
+
+test "a new bowl shows you, the spoon, the thread, the first pour and the size limit" {
+  expect bowl(Game.new(Jug { seed: 1 })) == [
+    `          ___________________________`,
+    `    _____/ .  .  .  .  .  .  .  .  . \_____       bowl     1`,
+    ` __/ .  .  .  .  .  .  .  .  .  .  .  .  . \__    turn     0`,
+    `/(_) ~  ~  ~  ~  ~  ~  ~  .  .  .  .  .  .  . \   yolk     40`,
+    `| .  .  .  .  .  .  .  @  .  .  .  .  .  .  . |   sauce    -------------- 0/70`,
+    `\ .  .  .  .  .  .  .  .  .  .  .  .  .  .  . /   largest  0, breaks past 9`,
+    ` \__ .  .  .  .  .  .  .  .  .  .  .  . !2!__/    spoon    8 steps away`,
+    `    \_____ .  .  .  .  .  .  .  .  . _____/`,
+    `          \_________________________/`,
+  ]
+}
+
+test "walls watch you" {
+  expect [51, 37, 53].map(you => wall_glyph(52, you)) == ["o##", "#o#", "##o"]
+}
+
+test "the picture fits a terminal, and shows every creature and pour" (
+  jug: Jug,
+  moves: List<Move>,
+) {
+  var game = Game.new(jug)
+  for move in moves + List.filled(30, Move.wait) {
+    _ = game.play(move) catch _ { continue }
+    lines = bowl(game)
+    expect lines.all(line => line.size <= 80)
+    for cell in grid.cells {
+      drawn = lines[grid.row(cell) + 1][3 * grid.column(cell) + 1..][..3]
+      expect drawn.has('@') == (cell == game.you)
+      expect drawn.has('!') == (game.announced?.cell == cell)
+      if game.mixture.drop_at(cell) is some(drop) { expect drawn.ends_with("{drop.size}") }
+    }
+  }
+}
