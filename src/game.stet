@@ -75,7 +75,9 @@ pub fn Game.action_for(self, move: Move) -> Action {
   }
 }
 
-fn Game.drop_in(self, cell: Cell) -> Drop { @mixture.drop_at(cell) else panic("no creature there") }
+pub fn Game.drop_in(self, cell: Cell) -> Drop {
+  @mixture.drop_at(cell) else panic("no creature there")
+}
 
 // You can lose only the yolk that you have.
 fn Game.lose_yolk(edit self, amount: Size) { @yolk -= min(amount, @yolk) }
@@ -206,4 +208,11 @@ pub fn Game.play(edit self, move: Move) -> List<Event> {
   @ending = @judge()
   if @ending is none and @turn >= @next_announcement { @announce() }
   events
+}
+
+// Returns the game as it would be after a move, or none if the move would be refused.
+pub fn Game.after(self, move: Move) -> Game? {
+  var next = self
+  _ = next.play(move) catch _ { return none }
+  next
 }

@@ -1,0 +1,72 @@
+// The sentences that tell you what has happened, and what you can do.
+import unicode/wrapping
+import ./game { Action, Ending, Event, Game, Pour, Refusal, oil_to_set, size_limit }
+import ./mixture { Drop, largest_small }
+import ./view { label }
+
+pub fn wrapped(text: Str, indent: Str = "") -> List<Text> {
+  rows = wrapping.at_spaces(text, F64(78 - indent.size), word => F64(word.size))
+  rows.map(row => indent + row)
+}
+
+pub const opening = """
+  You are a speck of yolk, @, in a wide and quiet bowl. Something is being poured in from above.
+  """
+
+pub fn rules() -> List<Text> {
+  [
+    "Oil slides one step toward you for each of yours, and merges when it meets. If one creature grows past {size_limit}, the sauce breaks. One that is left beside you drinks your yolk.",
+    "Walk into a large creature, such as B5, to cut it in two. Walk into one of size {largest_small} or less, such as b2, to coat it. That costs 1 yolk, and leaves a wall, #o#, forever.",
+    "With {oil_to_set} oil in walls the sauce is set, and you can leave by the spoon, (_). Keep a wet thread, ~, open to it. A mark like !4! is where the next pour lands.",
+  ].flat_map(rule => wrapped(rule) + [""])
+}
+
+pub fn event(event: Event) -> Text {
+  match event {
+    :coated(drop) => "You coat {label(drop)}. It pales, and goes on watching."
+    :cut(drop) => "You cut {label(drop)} in two. The halves shiver."
+    :set => "The whole bowl goes thick and still: the sauce is SET. Now the spoon."
+    :merged(drop) => "Oil meets oil, and is {label(drop)}."
+    :drunk(yolk) => "The oil drinks {yolk} of your yolk."
+    :landed(drop) => "{label(drop)} lands without a sound."
+  }
+}
+
+pub fn announcement(pour: Pour) -> Text {
+  "A shadow overhead: {label(pour.drop)} will land on the ! after your next move."
+}
+
+pub table refusal(reason: Refusal) -> Str {
+  :game_over      => "This bowl is finished."
+  :rim            => "The side of the bowl is too steep."
+  :wall           => "The wall looks at you, and stays where it is."
+  :no_room_to_cut => "There is no wet cell beside it for the other half."
+  :not_set        => "You slide off the spoon. The sauce has to set first."
+}
+
+pub fn ending(ending: Ending, game: Game) -> Text {
+  match ending {
+    :escaped => "The spoon lifts, and you with it. Below, every wall turns to watch you go. You ESCAPED in {game.turn} turns, with {game.yolk} yolk left."
+    :broke => "One creature has grown to {game.mixture.largest_size()}. A shine spreads across the bowl, and nothing holds. The sauce has BROKEN."
+    :spent => "There is none of you left to be anywhere in particular. You are SPENT."
+    :sealed => "The last wet thread to the spoon closes. You beat every one of these walls, and they will keep you company. You are SEALED IN."
+  }
+}
+
+// Says in a word or two what a move would do.
+pub fn action(action: Action, game: Game) -> Text {
+  match action {
+    :step(_) => "step"
+    :coat(cell) => "coat {label(game.drop_in(cell))}"
+    :cut(cell, _) => "cut {label(game.drop_in(cell))}"
+    :escape => "ESCAPE"
+    :wait => "wait"
+  }
+}
+
+pub table warning(ending: Ending?) -> Str {
+  some(:broke)           => " (BREAKS the sauce)"
+  some(:spent)           => " (SPENDS you)"
+  some(:sealed)          => " (SEALS you in)"
+  some(:escaped) or none => ""
+}

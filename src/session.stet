@@ -1,0 +1,128 @@
+// One player's conversation with the game: a line comes in, and some lines go out.
+import ./game { Event, Game, Move }
+import ./jug { Jug }
+import ./prose
+import ./view
+
+table Key | letter: Char | move: Move {
+  up      | 'w'          | :go(:up)
+  left    | 'a'          | :go(:left)
+  down    | 's'          | :go(:down)
+  right   | 'd'          | :go(:right)
+  wait    | '.'          | :wait
+}
+
+type Command = moves(List<Move>) | look | help | again | quit
+
+// Returns none unless the whole line makes sense, so that a slip plays no part of it.
+fn parse(line: Str) -> Command? {
+  text = line.trim().lower_ascii()
+  match text {
+    "" | "look" => :look
+    "help" | "?" => :help
+    "again" => :again
+    "quit" | "q" => :quit
+    else => :moves(try parse_moves(text))
+  }
+}
+
+fn parse_moves(text: Str) -> List<Move>? {
+  var moves = List<Move>()
+  for letter in text.chars {
+    if letter != ' ' {
+      moves.push((try Key.all.first_where(key => key.letter == letter)).move)
+    }
+  }
+
+  moves
+}
+
+const commands: List<Text> = [
+  "  w a s d  go up, left, down or right    .  wait",
+  "  Several on a line, as in ddw, stop early when something needs your eye.",
+  "  again  restart this bowl    help    quit",
+]
+
+pub type Session { game: Game, pub readonly has_quit: Bool = false }
+
+pub fn Session.new(seed: u64) -> Session { Session { game: Game.new(Jug { seed }) } }
+
+pub fn Session.greeting(self) -> List<Text> {
+  title: List<Text> = ["THE THICKENING", ""]
+  title + prose.wrapped(prose.opening) + [""] + prose.rules() + commands + @screen([])
+}
+
+pub fn Session.respond(edit self, line: Str) -> List<Text> {
+  command = parse(line) else return ["The bowl doesn't know that word. Try w, a, s, d, . or help."]
+  match command {
+    :moves(moves) => @play(moves)
+    :look => @screen([])
+    :help => prose.rules() + commands
+    :again => {
+      @game = Game.new(@game.jug)
+      @screen([])
+    }
+    :quit => {
+      @has_quit = true
+      ["The bowl is quiet again."]
+    }
+  }
+}
+
+fn Session.play(edit self, moves: [Move]) -> List<Text> {
+  var story = List<Text>()
+  for index, move in moves {
+    if index > 0 and needs_a_look(@game, move) {
+      story.push("You pause, after {index} of {moves.size} moves.")
+      break
+    }
+
+    events = @game.play(move) catch reason {
+      if index == 0 { return [prose.refusal(reason), @prompt()] }
+      story.push(prose.refusal(reason))
+      break
+    }
+
+    story.append(events.map(event => prose.event(event)))
+    if @game.ending is not none { break }
+  }
+
+  @screen(story)
+}
+
+// A move that was typed ahead is held back if a pour hasn't been shown yet, or if it would strike a
+// creature, cost yolk or lose the game.
+fn needs_a_look(game: Game, move: Move) -> Bool {
+  action = game.action_for(move) catch _ { return false }
+  next = game.after(move) else return false
+  game.announced is not none
+    or action is :coat(_) | :cut(_, _)
+    or next.yolk < game.yolk
+    or next.ending is some(ending) and ending != :escaped
+}
+
+fn Session.screen(self, story: [Text]) -> List<Text> {
+  var lines: List<Text> = [""]
+  lines.append(view.bowl(@game))
+  if not story.is_empty() { lines.append(prose.wrapped(story.join(" "))) }
+  if @game.ending is some(ending) {
+    lines.append(prose.wrapped(prose.ending(ending, @game)))
+  } else if @game.announced is some(pour) {
+    lines.push(prose.announcement(pour))
+  }
+
+  lines + [@prompt()]
+}
+
+// Lists the moves that can be made, and warns of any that would lose at once.
+fn Session.prompt(self) -> Text {
+  if @game.ending is not none { return "[again] [quit]" }
+  var choices = List<Text>()
+  for key in Key.all {
+    action = @game.action_for(key.move) catch _ { continue }
+    warning = prose.warning(@game.after(key.move)?.ending)
+    choices.push("[{key.letter}] {prose.action(action, @game)}{warning}")
+  }
+
+  choices.join("  ")
+}

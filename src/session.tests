@@ -1,0 +1,56 @@
+fn after(lines: [Str]) -> Session {
+  var session = Session.new(1)
+  for line in lines { _ = session.respond(line) }
+  session
+}
+
+fn answer(lines: [Str], last: Str) -> Text {
+  var session = after(lines)
+  session.respond(last).join(" ")
+}
+
+expect parse(" W a.") == :moves([:go(:up), :go(:left), :wait])
+expect parse("QUIT") == :quit and parse("") == :look
+
+test "a slip, a look or a call for help costs nothing" {
+  line = each("wx", "ddé", "north", "", "look", "help", "\t")
+  expect after([".", line]).game == after(["."]).game
+}
+
+test "a line of moves plays them in order" { expect after(["wa"]).game == after(["w", "a"]).game }
+
+test "a line of moves never runs past an announcement, or costs yolk unseen" (
+  seed: u8,
+  lines: List<List<Key>>,
+) {
+  var session = Session.new(seed)
+  for keys in lines {
+    var first = session.game
+    if keys.first() is some(key) { first = first.after(key.move) else first }
+    _ = session.respond(keys.map(key => "{key.letter}").join(""))
+    expect session.game.mixture.poured == first.mixture.poured
+    expect session.game.yolk == first.yolk
+  }
+}
+
+test "a line that's cut short says so" {
+  expect answer([], "........").contains("You pause, after 4 of 8 moves.")
+}
+
+test "a refused move says why, and takes no turn" {
+  expect answer(["w", "w", "w"], "w").contains("too steep")
+  expect after(["w", "w", "w", "w"]).game.turn == 3
+}
+
+test "a move that loses is warned of, and the bowl can then be played again" {
+  var session = Session.new(1), prompt = ""
+  while session.game.ending is none {
+    prompt = session.prompt()
+    _ = session.respond(".")
+  }
+
+  expect prompt.contains("[.] wait (")
+  expect session.respond("w")[0] == "This bowl is finished."
+  _ = session.respond("again")
+  expect session.game == Session.new(1).game
+}
