@@ -102,7 +102,7 @@ fn Game.act(edit self, action: Action, edit events: List<Event>) {
 }
 
 fn Game.move_oil(edit self, edit events: List<Event>) {
-  advance = sliding.advance(edit @mixture, @you)
+  advance = sliding.advance(edit @mixture, @you, @spoon)
   for cell in advance.merges { events.push(:merged(@drop_in(cell))) }
   if advance.drunk > 0 { events.push(:drunk(advance.drunk)) }
   @lose_yolk(advance.drunk)

@@ -56,6 +56,16 @@ pub fn is_on_rim(cell: Cell) -> Bool {
   Direction.all.any(direction => neighbor(cell, direction) is none)
 }
 
+// Returns the cells that share a side with this one: up, left, down and right, in that order.
+pub fn sides(cell: Cell) -> List<Cell> {
+  Direction.all.filter_map(direction => neighbor(cell, direction))
+}
+
+// Returns the cells that share only a corner with this one.
+pub fn corners(cell: Cell) -> List<Cell> {
+  [(-1, -1), (-1, 1), (1, 1), (1, -1)].filter_map(((dx, dy)) => shifted(cell, dx, dy))
+}
+
 // Returns the steps between two cells of an empty bowl.
 pub fn steps_apart(a: Cell, b: Cell) -> Int {
   (column(a) - column(b)).abs() + (row(a) - row(b)).abs()

@@ -3,6 +3,7 @@
 import random
 import ./grid { Cell }
 import ./mixture { Drop }
+import ./species { Species }
 
 // Each draft of a seed is a different bowl.
 pub data Jug { seed: u64, draft: u8 = 0 }
@@ -39,10 +40,29 @@ fn is_spoon_rest(cell: Cell) -> Bool {
   grid.is_on_rim(cell) and grid.steps_apart(cell, grid.center) >= 7
 }
 
+// Beads come first, and the seed decides the order of the rest.
+fn Jug.species_in_order(self) -> List<Species> {
+  var rng = @generator(1)
+  var order = copy Species.all[..]
+  rng.shuffle(edit order[1..])
+  order
+}
+
+// Every third serving brings a new species, until all have been met.
+const servings_per_species = 3
+
+fn Jug.species_of(self, index: Size, edit rng: random.Rng) -> Species {
+  order = @species_in_order()
+  newest = index / servings_per_species
+  if index % servings_per_species == 0 and newest < order.size { return order[newest] }
+  order[rng.below(min(newest + 1, order.size))]
+}
+
 pub fn Jug.serving(self, index: Size) -> Serving {
-  var rng = @generator(index + 1)
+  var rng = @generator(index + 2)
   stage = stage_of(index)
   size = rng.between(stage.smallest, stage.largest)
   aim = rng.choice(grid.cells) else panic("the bowl has cells")
-  Serving { drop: Drop { size }, aim, pause: stage.pause }
+  species = @species_of(index, edit rng)
+  Serving { drop: Drop { size, species }, aim, pause: stage.pause }
 }

@@ -14,3 +14,8 @@ test "seeds and drafts differ" {
   aims = jugs.map(jug => [0, 1, 2, 3].map(index => jug.serving(index).aim))
   expect Set.of(aims).size == 3
 }
+
+test "beads come first, and every species has come by the sixteenth serving" (jug: Jug) {
+  met = List.filled_by(16, index => jug.serving(index).drop.species)
+  expect met[..3] == [:bead, :bead, :bead] and Set.of(met).size == Species.all.size
+}

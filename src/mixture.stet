@@ -1,6 +1,7 @@
 // What each cell of the bowl holds. Only this module can move oil, so it's where oil is kept from
 // being lost, and walls from changing.
 import ./grid { Cell, cell_count }
+import ./species { Species }
 
 pub type Oil = Int where it >= 1
 
@@ -8,7 +9,7 @@ pub type Oil = Int where it >= 1
 pub const largest_small = 3
 
 // One oil creature. It stays where it is for the next `rest` turns.
-pub data Drop { size: Oil, rest: Size = 0 }
+pub data Drop { size: Oil, species: Species = :bead, rest: Size = 0 }
 
 pub fn Drop.is_small(self) -> Bool { @size <= largest_small }
 
@@ -69,7 +70,8 @@ fn joined(tile: Tile, arriving: Drop) -> Tile {
   claim result is :drop(drop) and drop.size == tile.oil() + arriving.size
 
   :drop(resident) = tile else return :drop(arriving)
-  :drop(Drop { size: resident.size + arriving.size, rest: resident.rest })
+  species = if arriving.size > resident.size { arriving.species } else { resident.species }
+  :drop(Drop { size: resident.size + arriving.size, species, rest: resident.rest })
 }
 
 pub fn Mixture.pour(edit self, cell: Cell, drop: Drop) {

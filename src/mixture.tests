@@ -33,3 +33,10 @@ test "a coated creature's oil is in its wall" {
   expect mixture.tiles[50] == :wall(3) and mixture.sizes() == [(60, 5)]
   expect mixture.set_oil() == 3 and mixture.poured == 8
 }
+
+test "a merged creature is of the larger one's species, or in a tie the one that was there" {
+  (size, expected) = each((1, Species.bead), (2, Species.bead), (3, Species.glint))
+  var mixture = with_drops([(50, 2)])
+  mixture.pour(50, Drop { size, species: :glint })
+  expect mixture.drop_at(50)?.species == expected
+}

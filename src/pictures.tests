@@ -1,7 +1,9 @@
 // Lets tests draw a part of the bowl, with a word for each cell: `.` is wet, `#` a wall, `@` you,
-// and a number a creature of that size. Rows are separated by ` / `.
+// and a number a bead of that size. Another species has its letter first, as in `g2`. Rows are
+// separated by ` / `.
 import ./grid { Cell }
 import ./mixture { Drop, Mixture }
+import ./species { Species }
 
 // A picture's top left cell is (3, 1), so one of up to 9 by 6 cells fits in the bowl.
 pub fn at(x: Int, y: Int) -> Cell { grid.cell_at(x + 3, y + 1) else panic("outside the bowl") }
@@ -19,6 +21,11 @@ fn words_by_cell(picture: Str) -> List<List<(Cell, Text)>> {
   rows
 }
 
+fn drop_for(word: Str) -> Drop {
+  species = Species.all.first_where(kind => word.starts_with(kind.letter)) else :bead
+  Drop { size: word.trim_prefix(species.letter).to_int() else panic("not a creature"), species }
+}
+
 // Adds the picture's walls and creatures to the mixture, and returns where you are.
 pub fn paint(edit mixture: Mixture, picture: Str) -> Cell {
   var you: Cell? = none
@@ -31,7 +38,7 @@ pub fn paint(edit mixture: Mixture, picture: Str) -> Cell {
           mixture.pour(cell, Drop { size: 1 })
           mixture.coat(cell)
         }
-        else => mixture.pour(cell, Drop { size: word.to_int() else panic("not a creature") })
+        else => mixture.pour(cell, drop_for(word))
       }
     }
   }
@@ -51,6 +58,7 @@ fn word_for(mixture: Mixture, cell: Cell, you: Cell) -> Text {
     :wet => if cell == you { "@" } else { "." }
     :spoon => "S"
     :wall(_) => "#"
-    :drop(drop) => "{drop.size}"
+    :drop(drop) if drop.species == :bead => "{drop.size}"
+    :drop(drop) => "{drop.species.letter}{drop.size}"
   }
 }

@@ -2,6 +2,7 @@
 import unicode/wrapping
 import ./game { Action, Ending, Event, Game, Pour, Refusal, oil_to_set, size_limit }
 import ./mixture { Drop, largest_small }
+import ./species { Species }
 import ./view { label }
 
 pub fn wrapped(text: Str, indent: Str = "") -> List<Text> {
@@ -34,6 +35,12 @@ pub fn event(event: Event) -> Text {
 
 pub fn announcement(pour: Pour) -> Text {
   "A shadow overhead: {label(pour.drop)} will land on the ! after your next move."
+}
+
+pub fn field_note(species: Species) -> List<Text> {
+  heading = "From the naturalist's notebook: {species.title()} ({species.letter})"
+  var lines: List<Text> = ["", "  {heading}"]
+  lines + wrapped(species.note().replace("\n", " "), indent: "  | ") + [""]
 }
 
 pub table refusal(reason: Refusal) -> Str {

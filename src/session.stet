@@ -2,6 +2,7 @@
 import ./game { Event, Game, Move }
 import ./jug { Jug }
 import ./prose
+import ./species { Species }
 import ./view
 
 table Key | letter: Char | move: Move {
@@ -12,13 +13,14 @@ table Key | letter: Char | move: Move {
   wait    | '.'          | :wait
 }
 
-type Command = moves(List<Move>) | look | help | again | quit
+type Command = moves(List<Move>) | look | notes | help | again | quit
 
 // Returns none unless the whole line makes sense, so that a slip plays no part of it.
 fn parse(line: Str) -> Command? {
   text = line.trim().lower_ascii()
   match text {
     "" | "look" => :look
+    "notes" => :notes
     "help" | "?" => :help
     "again" => :again
     "quit" | "q" => :quit
@@ -40,14 +42,15 @@ fn parse_moves(text: Str) -> List<Move>? {
 const commands: List<Text> = [
   "  w a s d  go up, left, down or right    .  wait",
   "  Several on a line, as in ddw, stop early when something needs your eye.",
-  "  again  restart this bowl    help    quit",
+  "  notes  reread the notebook    again  restart this bowl    help    quit",
 ]
 
-pub type Session { game: Game, pub readonly has_quit: Bool = false }
+// `met` has the species whose notes have been shown. It outlasts a restart.
+pub type Session { game: Game, met: List<Species> = [], pub readonly has_quit: Bool = false }
 
 pub fn Session.new(seed: u64) -> Session { Session { game: Game.new(Jug { seed }) } }
 
-pub fn Session.greeting(self) -> List<Text> {
+pub fn Session.greeting(edit self) -> List<Text> {
   title: List<Text> = ["THE THICKENING", ""]
   title + prose.wrapped(prose.opening) + [""] + prose.rules() + commands + @screen([])
 }
@@ -57,6 +60,7 @@ pub fn Session.respond(edit self, line: Str) -> List<Text> {
   match command {
     :moves(moves) => @play(moves)
     :look => @screen([])
+    :notes => @met.flat_map(species => prose.field_note(species)) + [@prompt()]
     :help => prose.rules() + commands
     :again => {
       @game = Game.new(@game.jug)
@@ -101,7 +105,7 @@ fn needs_a_look(game: Game, move: Move) -> Bool {
     or next.ending is some(ending) and ending != :escaped
 }
 
-fn Session.screen(self, story: [Text]) -> List<Text> {
+fn Session.screen(edit self, story: [Text]) -> List<Text> {
   var lines: List<Text> = [""]
   lines.append(view.bowl(@game))
   if not story.is_empty() { lines.append(prose.wrapped(story.join(" "))) }
@@ -109,6 +113,10 @@ fn Session.screen(self, story: [Text]) -> List<Text> {
     lines.append(prose.wrapped(prose.ending(ending, @game)))
   } else if @game.announced is some(pour) {
     lines.push(prose.announcement(pour))
+    if not @met.has(pour.drop.species) {
+      @met.push(pour.drop.species)
+      lines.append(prose.field_note(pour.drop.species))
+    }
   }
 
   lines + [@prompt()]

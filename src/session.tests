@@ -34,7 +34,7 @@ test "a line of moves never runs past an announcement, or costs yolk unseen" (
 }
 
 test "a line that's cut short says so" {
-  expect answer([], "........").contains("You pause, after 4 of 8 moves.")
+  expect answer([], "........").contains("You pause, after 3 of 8 moves.")
 }
 
 test "a refused move says why, and takes no turn" {
@@ -53,4 +53,22 @@ test "a move that loses is warned of, and the bowl can then be played again" {
   expect session.respond("w")[0] == "This bowl is finished."
   _ = session.respond("again")
   expect session.game == Session.new(1).game
+}
+
+test "each species has its note once, before it lands" (seed: u8, keys: List<Key>) {
+  var session = Session.new(seed)
+  var seen = session.greeting().join("\n")
+  for key in keys + List.filled(40, Key.wait) {
+    earlier = seen
+    seen += session.respond("{key.letter}").join("\n")
+    for cell in session.game.mixture.drop_cells() {
+      expect earlier.count(session.game.drop_in(cell).species.title()) == 1
+    }
+  }
+}
+
+test "the notebook has only the species that you've met" {
+  var session = Session.new(1)
+  _ = session.greeting()
+  expect session.respond("notes").count(line => line.contains("Gutta")) == 1
 }

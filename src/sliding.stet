@@ -1,6 +1,7 @@
 // The oil's half of a turn: each creature takes one step toward you, or drinks if it's there.
-import ./grid { Cell, Direction, Distances }
+import ./grid { Cell, Distances }
 import ./mixture { Mixture, same_walls }
+import ./species { Species }
 
 // `drunk` is the yolk that creatures took, and `merges` has the cells where some of them merged.
 pub data Advance { drunk: Size = 0, merges: List<Cell> = [] }
@@ -16,18 +17,45 @@ fn straight_line_squared(a: Cell, b: Cell) -> Int {
   dx * dx + dy * dy
 }
 
-// Returns where the creature in `from` goes, or none if it can't get any nearer.
-fn next_step(mixture: Mixture, from: Cell, you: Cell, steps: Distances) -> Cell? {
-  claim if result is some(to) { to != you and steps[to] < steps[from] }
-  claim if result is some(to) { grid.steps_apart(from, to) == 1 }
-
-  Direction.all
-    .filter_map(direction => grid.neighbor(from, direction))
-    .filter(to => to != you and steps[to] < steps[from] and mixture.tiles[to].admits_oil())
-    .min_by(to => straight_line_squared(to, you))
+fn steps_to_other_oil(mixture: Mixture, from: Cell, to: Cell) -> Int {
+  others = mixture.drop_cells().filter(other => other != from)
+  others.map(other => grid.steps_apart(to, other)).min() else grid.unreachable
 }
 
-pub fn advance(edit mixture: Mixture, you: Cell) -> Advance {
+// Returns where the creature in `from` goes, or none if it won't or can't get any nearer.
+fn next_step(
+  mixture: Mixture,
+  species: Species,
+  from: Cell,
+  you: Cell,
+  spoon: Cell,
+  steps: Distances,
+) -> Cell? {
+  // It's one step, toward you, and only a glint's can be slantwise.
+  claim if result is some(to) { to != you and steps[to] < steps[from] }
+  claim if result is some(to) {
+    (grid.column(to) - grid.column(from)).abs() <= 1 and (grid.row(to) - grid.row(from)).abs() <= 1
+  }
+
+  claim if result is some(to) and species != :glint { grid.steps_apart(from, to) == 1 }
+
+  around = if species == :glint { grid.sides(from) + grid.corners(from) } else { grid.sides(from) }
+  nearer =
+    around.filter(to => to != you and steps[to] < steps[from] and mixture.tiles[to].admits_oil())
+  match species {
+    :bead | :tippler => nearer.min_by(to => straight_line_squared(to, you))
+    :glint => nearer.min_by(to => (steps[to], straight_line_squared(to, you)))
+    :mope => nearer
+      .filter(to => grid.steps_apart(to, you) < grid.steps_apart(from, you))
+      .min_by(to => straight_line_squared(to, you))
+    :huddler =>
+      nearer.min_by(to => (steps_to_other_oil(mixture, from, to), straight_line_squared(to, you)))
+    :usher =>
+      nearer.min_by(to => (straight_line_squared(to, spoon), straight_line_squared(to, you)))
+  }
+}
+
+pub fn advance(edit mixture: Mixture, you: Cell, spoon: Cell) -> Advance {
   claim mixture.poured == old mixture.poured and same_walls(mixture, old mixture)
 
   steps = steps_to(you, mixture)
@@ -40,8 +68,8 @@ pub fn advance(edit mixture: Mixture, you: Cell) -> Advance {
     if drop.rest > 0 {
       mixture.recover(from)
     } else if steps[from] == 1 {
-      advance.drunk += 1
-    } else if next_step(mixture, from, you, steps) is some(to) {
+      advance.drunk += drop.species.thirst
+    } else if next_step(mixture, drop.species, from, you, spoon, steps) is some(to) {
       if mixture.tiles[to] is :drop(_) { advance.merges.push_unique(to) }
       mixture.slide(from, to)
     }

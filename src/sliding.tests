@@ -3,14 +3,14 @@ import ./pictures
 fn after(turns: Int, picture: Str) -> Text {
   var mixture = Mixture.new(pictures.far_spoon)
   you = pictures.paint(edit mixture, picture)
-  for _ in 0..turns { _ = advance(edit mixture, you) }
+  for _ in 0..turns { _ = advance(edit mixture, you, pictures.far_spoon) }
   pictures.redraw(picture, mixture, you)
 }
 
 fn first_advance(picture: Str) -> Advance {
   var mixture = Mixture.new(pictures.far_spoon)
   you = pictures.paint(edit mixture, picture)
-  advance(edit mixture, you)
+  advance(edit mixture, you, pictures.far_spoon)
 }
 
 test "a creature takes one step a turn, and stops beside you" {
@@ -43,3 +43,25 @@ test "only creatures that were already beside you drink" {
   expect first_advance("2 @ 1").drunk == 2
   expect first_advance("@ . / . 1").drunk == 0
 }
+
+test "a mope won't go round a wall" {
+  expect after(3, ". # . / @ # m2 / . . .") == ". # . / @ # m2 / . . ."
+  expect after(1, "@ . . m2") == "@ . m2 ."
+}
+
+test "a huddler takes the way that's nearer other oil" {
+  expect after(1, "@ . . / . . . / # . 2 / m1 # .") == "@ . . / . . 2 / # . . / m1 # ."
+  expect after(1, "@ . . / . . . / # . h2 / m1 # .") == "@ . . / . . . / # h2 . / m1 # ."
+}
+
+test "a glint steps slantwise, even between walls, but never onto you" {
+  expect after(1, "@ . . / . . # / . # g2") == "@ . . / . g2 # / . # ."
+  expect after(1, "@ . / . g2") == "@ g2 / . ."
+}
+
+test "an usher takes the way that's nearer the spoon, which is to the left" {
+  expect after(1, "@ . / . . / . 2") == "@ . / . 2 / . ."
+  expect after(1, "@ . / . . / . u2") == "@ . / . . / u2 ."
+}
+
+test "a tippler drinks double" { expect first_advance("@ t1").drunk == 2 }

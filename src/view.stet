@@ -1,11 +1,12 @@
 // Draws the bowl as lines of plain text, with the gauges beside it.
 import ./game { Game, oil_to_set, size_limit }
-import ./grid { Cell, Direction }
+import ./grid { Cell }
 import ./mixture { Drop }
 
 // A large creature has a capital letter.
 pub fn label(drop: Drop) -> Text {
-  if drop.is_small() { "b{drop.size}" } else { "B{drop.size}" }
+  text = "{drop.species.letter}{drop.size}"
+  if drop.is_small() { text } else { text.upper_ascii() }
 }
 
 // Returns the cells of one shortest way from you to the spoon, or none of them if there's no way.
@@ -13,10 +14,7 @@ fn thread(game: Game) -> List<Cell> {
   steps = game.steps_to_spoon()
   var cells = List<Cell>(), here = game.you
   while 0 < steps[here] < grid.unreachable {
-    here = Direction.all
-        .filter_map(direction => grid.neighbor(here, direction))
-        .min_by(cell => steps[cell])
-      else panic("a cell has neighbors")
+    here = grid.sides(here).min_by(cell => steps[cell]) else panic("a cell has neighbors")
     cells.push(here)
   }
 

@@ -9,7 +9,7 @@ test "a new bowl shows you, the spoon, the thread, the first pour and the size l
     `/(_) ~  ~  ~  ~  ~  ~  ~  .  .  .  .  .  .  . \   yolk     40`,
     `| .  .  .  .  .  .  .  @  .  .  .  .  .  .  . |   sauce    -------------- 0/70`,
     `\ .  .  .  .  .  .  .  .  .  .  .  .  .  .  . /   largest  0, breaks past 9`,
-    ` \__ .  .  .  .  .  .  .  .  .  .  .  . !2!__/    spoon    8 steps away`,
+    ` \__ .  .  .  .  . !3! .  .  .  .  .  .  . __/    spoon    8 steps away`,
     `    \_____ .  .  .  .  .  .  .  .  . _____/`,
     `          \_________________________/`,
   ]
