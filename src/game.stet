@@ -10,15 +10,27 @@ pub const size_limit = 9
 // The sauce is set when this much oil is in walls.
 pub const oil_to_set = 70
 pub const starting_yolk = 40
+pub const starting_lemon = 2
 
-pub type Move = go(Direction) | wait
+// Lemon holds the oil still for this many of your moves, after the squeeze itself.
+pub const lemon_moves = 3
+
+pub type Move = go(Direction) | wait | squeeze
 
 // What a move comes to, given what's in its way.
-pub type Action = step(Cell) | coat(Cell) | cut(cell: Cell, spill: Cell) | escape | wait
+pub type Action = step(Cell) | coat(Cell) | cut(cell: Cell, spill: Cell) | escape | wait | squeeze
 
-pub type Refusal = game_over | rim | wall | no_room_to_cut | not_set
+pub type Refusal = game_over | rim | wall | no_room_to_cut | not_set | no_lemon
 pub type Ending = escaped | broke | spent | sealed
-pub type Event = coated(Drop) | cut(Drop) | set | merged(Drop) | drunk(Size) | landed(Drop)
+
+pub type Event =
+  | coated(Drop)
+  | cut(Drop)
+  | squeezed
+  | set
+  | merged(Drop)
+  | drunk(Size)
+  | landed(Drop)
 
 pub data Pour { drop: Drop, cell: Cell }
 
@@ -27,6 +39,7 @@ pub type Game {
   pub readonly you: Cell,
   pub readonly spoon: Cell,
   pub readonly yolk: Size = starting_yolk,
+  pub readonly lemon: Size = starting_lemon,
   pub readonly turn: Size = 0,
   pub readonly ending: Ending? = none,
   // This lands at the end of the next turn.
@@ -64,10 +77,17 @@ fn Game.spill_cell(self, cell: Cell, direction: Direction) -> Cell? {
 
 pub fn Game.action_for(self, move: Move) -> Action {
   if @ending is not none { fail Refusal.game_over }
-  :go(direction) = move else return :wait
+  match move {
+    :go(direction) => @action_toward(direction)
+    :wait => :wait
+    :squeeze => if @lemon > 0 { :squeeze } else { fail Refusal.no_lemon }
+  }
+}
+
+fn Game.action_toward(self, direction: Direction) -> Action {
   cell = grid.neighbor(@you, direction) else fail Refusal.rim
   match @mixture.tiles[cell] {
-    :wet => :step(cell)
+    :wet | :sour => :step(cell)
     :wall(_) => fail Refusal.wall
     :spoon => if @is_set() { :escape } else { fail Refusal.not_set }
     :drop(drop) if drop.is_small() => :coat(cell)
@@ -87,6 +107,11 @@ fn Game.act(edit self, action: Action, edit events: List<Event>) {
     :step(cell) => @you = cell
     :escape => @you = @spoon
     :wait => {}
+    :squeeze => {
+      events.push(:squeezed)
+      @mixture.squeeze_lemon(@you, rest: lemon_moves + 1)
+      @lemon -= 1
+    }
     :cut(cell, spill) => {
       events.push(:cut(@drop_in(cell)))
       @mixture.cut(cell, spill)
@@ -109,7 +134,7 @@ fn Game.move_oil(edit self, edit events: List<Event>) {
 }
 
 // A pour is aimed at least this many steps from you. That's out of reach of your one move, so you
-// can't be under it, or have built a wall there, when it lands.
+// can't be under it, or have walled or soured its cell, when it lands.
 const pour_clearance = 3
 
 // Returns the cell nearest to `aim` that's clear of you. Where there's a choice, it's one from

@@ -131,3 +131,27 @@ test "however you play, you never share a cell with oil, and the game ends" (
 
   expect game.ending is not none
 }
+
+test "lemon holds every creature for your next three moves, and none drinks" {
+  picture = "1 @ . . 2"
+  held: List<Move> = [:squeeze, :wait, :wait, :wait]
+  expect after(picture, held) == picture and played(picture, held).yolk == starting_yolk
+  expect after(picture, held + [:wait]) == "1 @ . 2 ."
+  expect played(picture, held + [:wait]).yolk == starting_yolk - 1
+}
+
+test "cutting a creature doesn't wake it from the lemon" {
+  expect after("@ 4 .", [:squeeze, right, :wait, :wait]) == "@ 2 2"
+}
+
+test "a sour cell is a door that you can use and oil can't" {
+  pen = ". . # # # . / . . @ . 2 # / . . # # # ."
+  out: List<Move> = [:squeeze, left, left, :wait, :wait, :wait]
+  expect after(pen, out) == ". . # # # . / @ . * . 2 # / . . # # # ."
+  expect after(pen, out + [right, right]) == ". . # # # . / . . @ 2 . # / . . # # # ."
+}
+
+test "the lemon runs out" {
+  expect played("@", List.filled(starting_lemon, Move.squeeze)).lemon == 0
+  expect played("@", List.filled(starting_lemon + 1, Move.squeeze)) fails :no_lemon
+}

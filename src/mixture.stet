@@ -13,11 +13,12 @@ pub data Drop { size: Oil, species: Species = :bead, rest: Size = 0 }
 
 pub fn Drop.is_small(self) -> Bool { @size <= largest_small }
 
-pub type Tile = wet | spoon | drop(Drop) | wall(Oil)
+// A sour tile has had lemon on it. You can cross it, and oil can't.
+pub type Tile = wet | sour | spoon | drop(Drop) | wall(Oil)
 
 pub fn Tile.oil(self) -> Int {
   match self {
-    :wet | :spoon => 0
+    :wet | :sour | :spoon => 0
     :drop(drop) => drop.size
     :wall(oil) => oil
   }
@@ -116,6 +117,17 @@ pub fn Mixture.coat(edit self, cell: Cell) {
   }
 
   @tiles[cell] = :wall(@tiles[cell].oil())
+}
+
+// Sours a cell for good, and makes every creature rest.
+pub fn Mixture.squeeze_lemon(edit self, cell: Cell, rest: Size) {
+  require @tiles[cell] is :wet | :sour
+  claim @poured == old @poured and same_walls(self, old self)
+
+  @tiles[cell] = :sour
+  for other in grid.cells {
+    if @tiles[other] is :drop(drop) { @tiles[other] = :drop(Drop { ..drop, rest }) }
+  }
 }
 
 // Takes a turn off the rest of the creature in this cell.

@@ -56,6 +56,7 @@ pub fn redraw(picture: Str, mixture: Mixture, you: Cell) -> Text {
 fn word_for(mixture: Mixture, cell: Cell, you: Cell) -> Text {
   match mixture.tiles[cell] {
     :wet => if cell == you { "@" } else { "." }
+    :sour => if cell == you { "@" } else { "*" }
     :spoon => "S"
     :wall(_) => "#"
     :drop(drop) if drop.species == :bead => "{drop.size}"

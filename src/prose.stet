@@ -1,6 +1,6 @@
 // The sentences that tell you what has happened, and what you can do.
 import unicode/wrapping
-import ./game { Action, Ending, Event, Game, Pour, Refusal, oil_to_set, size_limit }
+import ./game { Action, Ending, Event, Game, Pour, Refusal, lemon_moves, oil_to_set, size_limit }
 import ./mixture { Drop, largest_small }
 import ./species { Species }
 import ./view { label }
@@ -19,6 +19,7 @@ pub fn rules() -> List<Text> {
     "Oil slides one step toward you for each of yours, and merges when it meets. If one creature grows past {size_limit}, the sauce breaks. One that is left beside you drinks your yolk.",
     "Walk into a large creature, such as B5, to cut it in two. Walk into one of size {largest_small} or less, such as b2, to coat it. That costs 1 yolk, and leaves a wall, #o#, forever.",
     "With {oil_to_set} oil in walls the sauce is set, and you can leave by the spoon, (_). Keep a wet thread, ~, open to it. A mark like !4! is where the next pour lands.",
+    "Lemon holds all the oil still for your next {lemon_moves} moves, and leaves your cell sour, *, for good. You can cross a sour cell, and oil can't.",
   ].flat_map(rule => wrapped(rule) + [""])
 }
 
@@ -26,6 +27,7 @@ pub fn event(event: Event) -> Text {
   match event {
     :coated(drop) => "You coat {label(drop)}. It pales, and goes on watching."
     :cut(drop) => "You cut {label(drop)} in two. The halves shiver."
+    :squeezed => "Lemon. The whole bowl winces."
     :set => "The whole bowl goes thick and still: the sauce is SET. Now the spoon."
     :merged(drop) => "Oil meets oil, and is {label(drop)}."
     :drunk(yolk) => "The oil drinks {yolk} of your yolk."
@@ -49,6 +51,7 @@ pub table refusal(reason: Refusal) -> Str {
   :wall           => "The wall looks at you, and stays where it is."
   :no_room_to_cut => "There is no wet cell beside it for the other half."
   :not_set        => "You slide off the spoon. The sauce has to set first."
+  :no_lemon       => "There is only rind left."
 }
 
 pub fn ending(ending: Ending, game: Game) -> Text {
@@ -68,6 +71,7 @@ pub fn action(action: Action, game: Game) -> Text {
     :cut(cell, _) => "cut {label(game.drop_in(cell))}"
     :escape => "ESCAPE"
     :wait => "wait"
+    :squeeze => "lemon"
   }
 }
 

@@ -11,6 +11,7 @@ table Key | letter: Char | move: Move {
   down    | 's'          | :go(:down)
   right   | 'd'          | :go(:right)
   wait    | '.'          | :wait
+  squeeze | 'l'          | :squeeze
 }
 
 type Command = moves(List<Move>) | look | notes | help | again | quit
@@ -20,6 +21,8 @@ fn parse(line: Str) -> Command? {
   text = line.trim().lower_ascii()
   match text {
     "" | "look" => :look
+    "lemon" => :moves([:squeeze])
+    "wait" => :moves([:wait])
     "notes" => :notes
     "help" | "?" => :help
     "again" => :again
@@ -40,7 +43,7 @@ fn parse_moves(text: Str) -> List<Move>? {
 }
 
 const commands: List<Text> = [
-  "  w a s d  go up, left, down or right    .  wait",
+  "  w a s d  go up, left, down or right    .  wait    l  squeeze lemon",
   "  Several on a line, as in ddw, stop early when something needs your eye.",
   "  notes  reread the notebook    again  restart this bowl    help    quit",
 ]
@@ -56,7 +59,8 @@ pub fn Session.greeting(edit self) -> List<Text> {
 }
 
 pub fn Session.respond(edit self, line: Str) -> List<Text> {
-  command = parse(line) else return ["The bowl doesn't know that word. Try w, a, s, d, . or help."]
+  command =
+    parse(line) else return ["The bowl doesn't know that word. Try w, a, s, d, ., l or help."]
   match command {
     :moves(moves) => @play(moves)
     :look => @screen([])
@@ -95,12 +99,12 @@ fn Session.play(edit self, moves: [Move]) -> List<Text> {
 }
 
 // A move that was typed ahead is held back if a pour hasn't been shown yet, or if it would strike a
-// creature, cost yolk or lose the game.
+// creature, cost yolk or lemon, or lose the game.
 fn needs_a_look(game: Game, move: Move) -> Bool {
   action = game.action_for(move) catch _ { return false }
   next = game.after(move) else return false
   game.announced is not none
-    or action is :coat(_) | :cut(_, _)
+    or action is :coat(_) | :cut(_, _) | :squeeze
     or next.yolk < game.yolk
     or next.ending is some(ending) and ending != :escaped
 }

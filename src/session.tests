@@ -13,13 +13,13 @@ expect parse(" W a.") == :moves([:go(:up), :go(:left), :wait])
 expect parse("QUIT") == :quit and parse("") == :look
 
 test "a slip, a look or a call for help costs nothing" {
-  line = each("wx", "ddé", "north", "", "look", "help", "\t")
+  line = each("wx", "ddé", "north", "lemno", "", "look", "help", "\t")
   expect after([".", line]).game == after(["."]).game
 }
 
 test "a line of moves plays them in order" { expect after(["wa"]).game == after(["w", "a"]).game }
 
-test "a line of moves never runs past an announcement, or costs yolk unseen" (
+test "a line of moves never runs past an announcement, or costs anything unseen" (
   seed: u8,
   lines: List<List<Key>>,
 ) {
@@ -29,7 +29,7 @@ test "a line of moves never runs past an announcement, or costs yolk unseen" (
     if keys.first() is some(key) { first = first.after(key.move) else first }
     _ = session.respond(keys.map(key => "{key.letter}").join(""))
     expect session.game.mixture.poured == first.mixture.poured
-    expect session.game.yolk == first.yolk
+    expect session.game.yolk == first.yolk and session.game.lemon == first.lemon
   }
 }
 

@@ -40,7 +40,11 @@ fn glyph(game: Game, cell: Cell, is_on_thread: Bool) -> Text {
   match game.mixture.tiles[cell] {
     :spoon => "(_)"
     :wall(_) => wall_glyph(cell, game.you)
-    :drop(drop) => label(drop).pad_start(3, if incoming is none { ' ' } else { '!' })
+    :drop(drop) => {
+      mark = if incoming is not none { "!" } else if drop.rest > 0 { "*" } else { " " }
+      "{mark}{label(drop)}".last_bytes(3)  // A size that breaks the sauce has two digits.
+    }
+    :sour => " * "
     :wet if incoming is some(drop) => "!{drop.size}!"
     :wet => if is_on_thread { " ~ " } else { " . " }
   }
@@ -82,6 +86,7 @@ fn gauges(game: Game) -> List<Text> {
     "bowl     {game.jug.seed}",
     "turn     {game.turn}",
     "yolk     {game.yolk}",
+    "lemon    {game.lemon}",
     if game.is_set() {
       "sauce    SET: reach the spoon"
     } else {

@@ -7,10 +7,10 @@ test "a new bowl shows you, the spoon, the thread, the first pour and the size l
     `    _____/ .  .  .  .  .  .  .  .  . \_____       bowl     1`,
     ` __/ .  .  .  .  .  .  .  .  .  .  .  .  . \__    turn     0`,
     `/(_) ~  ~  ~  ~  ~  ~  ~  .  .  .  .  .  .  . \   yolk     40`,
-    `| .  .  .  .  .  .  .  @  .  .  .  .  .  .  . |   sauce    -------------- 0/70`,
-    `\ .  .  .  .  .  .  .  .  .  .  .  .  .  .  . /   largest  0, breaks past 9`,
-    ` \__ .  .  .  .  . !3! .  .  .  .  .  .  . __/    spoon    8 steps away`,
-    `    \_____ .  .  .  .  .  .  .  .  . _____/`,
+    `| .  .  .  .  .  .  .  @  .  .  .  .  .  .  . |   lemon    2`,
+    `\ .  .  .  .  .  .  .  .  .  .  .  .  .  .  . /   sauce    -------------- 0/70`,
+    ` \__ .  .  .  .  . !3! .  .  .  .  .  .  . __/    largest  0, breaks past 9`,
+    `    \_____ .  .  .  .  .  .  .  .  . _____/       spoon    8 steps away`,
     `          \_________________________/`,
   ]
 }
@@ -35,4 +35,11 @@ test "the picture fits a terminal, and shows every creature and pour" (
       if game.mixture.drop_at(cell) is some(drop) { expect drawn.ends_with("{drop.size}") }
     }
   }
+}
+
+test "the creature that breaks the sauce doesn't push its row out of line" {
+  var game = Game.new(Jug { seed: 0 })
+  while game.ending is none { _ = game.play(:wait) }
+  largest = game.mixture.drop_cells().max_by(cell => game.drop_in(cell).size) else panic("no oil")
+  expect game.drop_in(largest).size >= 10 and glyph(game, largest, false).size == 3
 }
