@@ -8,7 +8,7 @@ import ./sliding
 pub const size_limit = 9
 
 // The sauce is set when this much oil is in walls.
-pub const oil_to_set = 70
+pub const oil_to_set = 60
 pub const starting_yolk = 40
 pub const starting_lemon = 2
 

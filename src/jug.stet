@@ -12,12 +12,13 @@ pub data Jug { seed: u64, draft: u8 = 0 }
 pub data Serving { drop: Drop, aim: Cell, pause: Int }
 
 // The pouring grows heavier as it goes on. Each stage lasts for `servings_per_stage` servings, and
-// the last lasts forever.
-table Stage | smallest: Int | largest: Int | pause: Int {
-  drip      | 1             | 3            | 4
-  trickle   | 2             | 5            | 5
-  thread    | 3             | 6            | 5
-  stream    | 3             | 7            | 4
+// the last lasts forever. After a serving, the cook waits a turn for each unit of oil, and `slack`
+// turns more.
+table Stage | smallest: Int | largest: Int | slack: Int {
+  drip      | 1             | 3            | 2
+  trickle   | 2             | 5            | 3
+  thread    | 2             | 6            | 3
+  stream    | 3             | 6            | 3
 }
 
 const servings_per_stage = 4
@@ -64,5 +65,5 @@ pub fn Jug.serving(self, index: Size) -> Serving {
   size = rng.between(stage.smallest, stage.largest)
   aim = rng.choice(grid.cells) else panic("the bowl has cells")
   species = @species_of(index, edit rng)
-  Serving { drop: Drop { size, species }, aim, pause: stage.pause }
+  Serving { drop: Drop { size, species }, aim, pause: size + stage.slack }
 }

@@ -8,7 +8,7 @@ test "a new bowl shows you, the spoon, the thread, the first pour and the size l
     ` __/ .  .  .  .  .  .  .  .  .  .  .  .  . \__    turn     0`,
     `/(_) ~  ~  ~  ~  ~  ~  ~  .  .  .  .  .  .  . \   yolk     40`,
     `| .  .  .  .  .  .  .  @  .  .  .  .  .  .  . |   lemon    2`,
-    `\ .  .  .  .  .  .  .  .  .  .  .  .  .  .  . /   sauce    -------------- 0/70`,
+    `\ .  .  .  .  .  .  .  .  .  .  .  .  .  .  . /   sauce    -------------- 0/60`,
     ` \__ .  .  .  .  . !3! .  .  .  .  .  .  . __/    largest  0, breaks past 9`,
     `    \_____ .  .  .  .  .  .  .  .  . _____/       spoon    8 steps away`,
     `          \_________________________/`,
@@ -37,9 +37,15 @@ test "the picture fits a terminal, and shows every creature and pour" (
   }
 }
 
-test "the creature that breaks the sauce doesn't push its row out of line" {
-  var game = Game.new(Jug { seed: 0 })
+fn waited_out(seed: Int) -> Game {
+  var game = Game.new(Jug { seed: u64(seed) })
   while game.ending is none { _ = game.play(:wait) }
+  game
+}
+
+test "the creature that breaks the sauce doesn't push its row out of line" {
+  games = List.filled_by(20, seed => waited_out(seed))
+  game = games.first_where(other => other.ending == :broke) else panic("none broke")
   largest = game.mixture.drop_cells().max_by(cell => game.drop_in(cell).size) else panic("no oil")
   expect game.drop_in(largest).size >= 10 and glyph(game, largest, false).size == 3
 }
