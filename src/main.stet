@@ -1,6 +1,7 @@
 // Reads the player's lines, and prints the session's answers.
 import cli
 import io
+import ./bowl
 import ./session { Session }
 
 // A text-map dungeon inside a bowl of mayonnaise.
@@ -19,7 +20,8 @@ fn print(lines: [Text]) {
 
 fn main() -> u8 {
   options = cli.read<Options>("thickening") catch e { return cli.report(e) }
-  var session = Session.new(options.seed else u64(Random.below(picked_seeds)))
+  seed = options.seed else u64(Random.below(picked_seeds))
+  var session = Session.new(bowl.deal(seed))
   print(session.greeting())
 
   var input = io.stdin()

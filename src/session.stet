@@ -1,6 +1,6 @@
 // One player's conversation with the game: a line comes in, and some lines go out.
+import ./bowl { Bowl }
 import ./game { Event, Game, Move }
-import ./jug { Jug }
 import ./prose
 import ./species { Species }
 import ./view
@@ -51,7 +51,7 @@ const commands: List<Text> = [
 // `met` has the species whose notes have been shown. It outlasts a restart.
 pub type Session { game: Game, met: List<Species> = [], pub readonly has_quit: Bool = false }
 
-pub fn Session.new(seed: u64) -> Session { Session { game: Game.new(Jug { seed }) } }
+pub fn Session.new(bowl: Bowl) -> Session { Session { game: Game.new(bowl.jug) } }
 
 pub fn Session.greeting(edit self) -> List<Text> {
   title: List<Text> = ["THE THICKENING", ""]

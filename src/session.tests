@@ -1,5 +1,10 @@
+import ./jug { Jug }
+
+// Skips the search for a solution, which most tests don't need.
+fn first_draft(seed: u64) -> Session { Session { game: Game.new(Jug { seed }) } }
+
 fn after(lines: [Str]) -> Session {
-  var session = Session.new(1)
+  var session = first_draft(1)
   for line in lines { _ = session.respond(line) }
   session
 }
@@ -23,7 +28,7 @@ test "a line of moves never runs past an announcement, or costs anything unseen"
   seed: u8,
   lines: List<List<Key>>,
 ) {
-  var session = Session.new(seed)
+  var session = first_draft(seed)
   for keys in lines {
     var first = session.game
     if keys.first() is some(key) { first = first.after(key.move) else first }
@@ -43,7 +48,7 @@ test "a refused move says why, and takes no turn" {
 }
 
 test "a move that loses is warned of, and the bowl can then be played again" {
-  var session = Session.new(1), prompt = ""
+  var session = first_draft(1), prompt = ""
   while session.game.ending is none {
     prompt = session.prompt()
     _ = session.respond(".")
@@ -52,11 +57,11 @@ test "a move that loses is warned of, and the bowl can then be played again" {
   expect prompt.contains("[.] wait (")
   expect session.respond("w")[0] == "This bowl is finished."
   _ = session.respond("again")
-  expect session.game == Session.new(1).game
+  expect session.game == first_draft(1).game
 }
 
 test "each species has its note once, before it lands" (seed: u8, keys: List<Key>) {
-  var session = Session.new(seed)
+  var session = first_draft(seed)
   var seen = session.greeting().join("\n")
   for key in keys + List.filled(40, Key.wait) {
     earlier = seen
@@ -68,7 +73,18 @@ test "each species has its note once, before it lands" (seed: u8, keys: List<Key
 }
 
 test "the notebook has only the species that you've met" {
-  var session = Session.new(1)
+  var session = first_draft(1)
   _ = session.greeting()
   expect session.respond("notes").count(line => line.contains("Gutta")) == 1
+}
+
+test "typing a bowl's solution sets the sauce and escapes" {
+  dealt = bowl.deal(each(u64(1), 2, 3))
+  var session = Session.new(dealt), seen = ""
+  for move in dealt.solution {
+    key = Key.all.first_where(other => other.move == move) else panic("every move has a key")
+    seen += session.respond("{key.letter}").join(" ")
+  }
+
+  expect seen.count("the sauce is SET") == 1 and seen.count("You ESCAPED") == 1
 }

@@ -1,0 +1,18 @@
+test "a seed with no good draft gets the house bowl, which can be won" {
+  expect deal(99, drafts: 0).jug == house_jug
+}
+
+test "a seed gets a bowl of its own, and the same one each time" {
+  seed = each(u64(0), 1, 2, 3, u64.max_value())
+  bowl = deal(seed)
+  expect bowl.jug.seed == seed and bowl == deal(seed)
+}
+
+test "the check refuses moves that stop short, go on too long or suit another bowl" {
+  bowl = deal(1)
+  moves = bowl.solution
+  expect is_won_by(bowl.jug, moves)
+  expect not is_won_by(bowl.jug, []) and not is_won_by(bowl.jug, moves[..moves.size - 1])
+  expect not is_won_by(bowl.jug, moves + [:wait])
+  expect not is_won_by(Jug { seed: 2 }, moves)
+}
