@@ -45,6 +45,12 @@ pub fn field_note(species: Species) -> List<Text> {
   lines + wrapped(species.note().replace("\n", " "), indent: "  | ") + [""]
 }
 
+pub fn hint(key: Char, turns: Int) -> Text {
+  "The naturalist whispers: try [{key}]. I know a way out in {turns.with_noun("turn", "turns")}."
+}
+
+pub const no_hint = "The naturalist can see no way out from here, but has been wrong before."
+
 pub table refusal(reason: Refusal) -> Str {
   :game_over      => "This bowl is finished."
   :rim            => "The side of the bowl is too steep."

@@ -2,6 +2,7 @@
 import ./bowl { Bowl }
 import ./game { Event, Game, Move }
 import ./prose
+import ./search
 import ./species { Species }
 import ./view
 
@@ -14,7 +15,11 @@ table Key | letter: Char | move: Move {
   squeeze | 'l'          | :squeeze
 }
 
-type Command = moves(List<Move>) | look | notes | help | again | quit
+fn key_for(move: Move) -> Key {
+  Key.all.first_where(key => key.move == move) else panic("every move has a key")
+}
+
+type Command = moves(List<Move>) | look | hint | notes | help | again | quit
 
 // Returns none unless the whole line makes sense, so that a slip plays no part of it.
 fn parse(line: Str) -> Command? {
@@ -23,6 +28,7 @@ fn parse(line: Str) -> Command? {
     "" | "look" => :look
     "lemon" => :moves([:squeeze])
     "wait" => :moves([:wait])
+    "hint" => :hint
     "notes" => :notes
     "help" | "?" => :help
     "again" => :again
@@ -45,13 +51,22 @@ fn parse_moves(text: Str) -> List<Move>? {
 const commands: List<Text> = [
   "  w a s d  go up, left, down or right    .  wait    l  squeeze lemon",
   "  Several on a line, as in ddw, stop early when something needs your eye.",
-  "  notes  reread the notebook    again  restart this bowl    help    quit",
+  "  hint    notes  reread the notebook    again  restart this bowl    help    quit",
 ]
 
-// `met` has the species whose notes have been shown. It outlasts a restart.
-pub type Session { game: Game, met: List<Species> = [], pub readonly has_quit: Bool = false }
+pub type Session {
+  game: Game,
+  solution: List<Move>,
+  // Moves that are known to win from here. It's empty once the player has gone another way.
+  plan: List<Move>,
+  // The species whose notes have been shown. A restart doesn't clear it.
+  met: List<Species> = [],
+  pub readonly has_quit: Bool = false,
+}
 
-pub fn Session.new(bowl: Bowl) -> Session { Session { game: Game.new(bowl.jug) } }
+pub fn Session.new(bowl: Bowl) -> Session {
+  Session { game: Game.new(bowl.jug), solution: bowl.solution, plan: bowl.solution }
+}
 
 pub fn Session.greeting(edit self) -> List<Text> {
   title: List<Text> = ["THE THICKENING", ""]
@@ -64,10 +79,12 @@ pub fn Session.respond(edit self, line: Str) -> List<Text> {
   match command {
     :moves(moves) => @play(moves)
     :look => @screen([])
+    :hint => [@hint(), @prompt()]
     :notes => @met.flat_map(species => prose.field_note(species)) + [@prompt()]
     :help => prose.rules() + commands
     :again => {
       @game = Game.new(@game.jug)
+      @plan = @solution
       @screen([])
     }
     :quit => {
@@ -91,6 +108,7 @@ fn Session.play(edit self, moves: [Move]) -> List<Text> {
       break
     }
 
+    if @plan.first() == move { _ = @plan.remove(0) } else { @plan.clear() }
     story.append(events.map(event => prose.event(event)))
     if @game.ending is not none { break }
   }
@@ -107,6 +125,16 @@ fn needs_a_look(game: Game, move: Move) -> Bool {
     or action is :coat(_) | :cut(_, _) | :squeeze
     or next.yolk < game.yolk
     or next.ending is some(ending) and ending != :escaped
+}
+
+// A hint can afford a wider search than dealing does, since it needs only one.
+const hint_beam_width = 100
+
+fn Session.hint(edit self) -> Text {
+  if @game.ending is not none { return prose.refusal(:game_over) }
+  if @plan.is_empty() { @plan = search.winning_moves(@game, hint_beam_width) else [] }
+  move = @plan.first() else return prose.no_hint
+  prose.hint(key_for(move).letter, @plan.size)
 }
 
 fn Session.screen(edit self, story: [Text]) -> List<Text> {

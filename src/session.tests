@@ -1,7 +1,9 @@
 import ./jug { Jug }
 
 // Skips the search for a solution, which most tests don't need.
-fn first_draft(seed: u64) -> Session { Session { game: Game.new(Jug { seed }) } }
+fn first_draft(seed: u64) -> Session {
+  Session { game: Game.new(Jug { seed }), solution: [], plan: [] }
+}
 
 fn after(lines: [Str]) -> Session {
   var session = first_draft(1)
@@ -18,7 +20,7 @@ expect parse(" W a.") == :moves([:go(:up), :go(:left), :wait])
 expect parse("QUIT") == :quit and parse("") == :look
 
 test "a slip, a look or a call for help costs nothing" {
-  line = each("wx", "ddé", "north", "lemno", "", "look", "help", "\t")
+  line = each("wx", "ddé", "north", "lemno", "", "look", "hint", "help", "\t")
   expect after([".", line]).game == after(["."]).game
 }
 
@@ -81,10 +83,38 @@ test "the notebook has only the species that you've met" {
 test "typing a bowl's solution sets the sauce and escapes" {
   dealt = bowl.deal(each(u64(1), 2, 3))
   var session = Session.new(dealt), seen = ""
-  for move in dealt.solution {
-    key = Key.all.first_where(other => other.move == move) else panic("every move has a key")
-    seen += session.respond("{key.letter}").join(" ")
-  }
+  for move in dealt.solution { seen += session.respond("{key_for(move).letter}").join(" ") }
 
   expect seen.count("the sauce is SET") == 1 and seen.count("You ESCAPED") == 1
+}
+
+fn follow_hints(edit session: Session) {
+  while session.game.ending is none {
+    hint = session.respond("hint")[0]
+    key = hint.cut('[').1 else panic("no key in: {hint}")
+    _ = session.respond(key.first_bytes(1))
+  }
+}
+
+test "following the hints wins: from the start, after a restart, and after going your own way" {
+  var session = Session.new(bowl.deal(2))
+  follow_hints(edit session)
+  expect session.game.ending == :escaped and session.respond("hint")[0] == "This bowl is finished."
+
+  _ = session.respond("again")
+  expect session.plan == session.solution
+
+  _ = session.respond("lemon")
+  expect session.plan.is_empty()
+  follow_hints(edit session)
+  expect session.game.ending == :escaped
+}
+
+test "a hint admits it when it finds nothing" {
+  var session = first_draft(1)
+  while session.game.yolk > 5 and session.game.after(:wait)?.ending is none {
+    _ = session.respond(".")
+  }
+
+  expect session.respond("hint")[0] == prose.no_hint
 }
