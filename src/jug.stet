@@ -16,12 +16,16 @@ pub data Serving { drop: Drop, aim: Cell, pause: Int }
 // turns more.
 table Stage | smallest: Int | largest: Int | slack: Int {
   drip      | 1             | 3            | 2
-  trickle   | 2             | 5            | 3
-  thread    | 2             | 6            | 3
-  stream    | 3             | 6            | 3
+  trickle   | 2             | 5            | 5
+  thread    | 2             | 6            | 6
+  stream    | 3             | 6            | 6
 }
 
 const servings_per_stage = 4
+
+// After one serving in three, the cook hardly waits, so that there are several creatures to keep
+// apart.
+const hurried_pause = 2
 
 fn stage_of(index: Size) -> Stage {
   Stage.all[min(index / servings_per_stage, Stage.all.size - 1)]
@@ -65,5 +69,6 @@ pub fn Jug.serving(self, index: Size) -> Serving {
   size = rng.between(stage.smallest, stage.largest)
   aim = rng.choice(grid.cells) else panic("the bowl has cells")
   species = @species_of(index, edit rng)
-  Serving { drop: Drop { size, species }, aim, pause: size + stage.slack }
+  pause = if rng.below(3) == 0 { hurried_pause } else { size + stage.slack }
+  Serving { drop: Drop { size, species }, aim, pause }
 }

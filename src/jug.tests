@@ -19,3 +19,9 @@ test "beads come first, and every species has come by the sixteenth serving" (ju
   met = List.filled_by(16, index => jug.serving(index).drop.species)
   expect met[..3] == [:bead, :bead, :bead] and Set.of(met).size == Species.all.size
 }
+
+test "some servings are hurried, but each has a turn in which to be announced" (jug: Jug) {
+  pauses = List.filled_by(100, index => jug.serving(index).pause)
+  expect pauses.has(hurried_pause) and pauses.any(pause => pause > hurried_pause)
+  expect pauses.all(pause => pause >= 1)
+}
