@@ -1,7 +1,7 @@
 // The rules of a turn: your move, then the oil's, then the pour, and whether the game has ended.
 import ./grid { Cell, Direction, Distances, cell_count }
 import ./jug { Jug }
-import ./mixture { Drop, Mixture }
+import ./mixture { Drop, Mixture, largest_small }
 import ./sliding
 
 // The sauce breaks when a creature is larger than this.
@@ -59,6 +59,11 @@ pub fn Game.new(jug: Jug) -> Game {
 }
 
 pub fn Game.is_set(self) -> Bool { @mixture.set_oil() >= oil_to_set }
+
+// Each coat takes one yolk, and you need one left over to be anything at all.
+pub fn Game.has_yolk_to_set(self) -> Bool {
+  @mixture.set_oil() + largest_small * (@yolk - 1) >= oil_to_set
+}
 
 // Returns the length of the wet thread from each cell to the spoon. Creatures don't block it, since
 // they may yet move.
@@ -137,24 +142,30 @@ fn Game.move_oil(edit self, edit events: List<Event>) {
 // can't be under it, or have walled or soured its cell, when it lands.
 const pour_clearance = 3
 
-// Returns the cell nearest to `aim` that's clear of you. Where there's a choice, it's one from
-// which oil can reach you, and that no creature can step into first. A merge that you could do
-// nothing about would be unfair.
+// The cook pours on the best kind of cell there is, which has the lowest rank. That's one that no
+// creature can step into first, since a merge that you could do nothing about would be unfair. But
+// if you've shut the oil out, it's poured on other oil, so that hiding ends soon.
+table landing_rank(reaches_you: Bool, is_near_oil: Bool, has_oil: Bool) -> Int {
+  true  | false | _     => 0
+  true  | true  | _     => 1
+  false | _     | true  => 2
+  false | _     | false => 3
+}
+
+// Of the best cells that are clear of you, returns the nearest to `aim`.
 fn Game.landing_cell(self, aim: Cell) -> Cell {
   steps = sliding.steps_to(@you, @mixture)
   drops = @mixture.drop_cells()
-  grid.cells
-      .filter(
-        cell => @mixture.tiles[cell].admits_oil() and grid.steps_apart(cell, @you) >= pour_clearance
-      )
-      .min_by(
-        cell => (
-          steps[cell] == grid.unreachable,
-          drops.any(other => grid.steps_apart(cell, other) <= 2),
-          grid.steps_apart(cell, aim),
-        )
-      )
-    else panic("there's too little yolk to wall the whole bowl")
+  clear = grid.cells.filter(
+    cell => @mixture.tiles[cell].admits_oil() and grid.steps_apart(cell, @you) >= pour_clearance
+  )
+  best = clear.min_by(cell => {
+    is_near_oil = drops.any(other => grid.steps_apart(cell, other) <= 2)
+    rank = landing_rank(steps[cell] < grid.unreachable, is_near_oil, drops.has(cell))
+    (rank, grid.steps_apart(cell, aim))
+  })
+
+  best else panic("there's too little yolk to wall the whole bowl")
 }
 
 fn Game.announce(edit self) {

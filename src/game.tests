@@ -155,3 +155,17 @@ test "the lemon runs out" {
   expect played("@", List.filled(starting_lemon, Move.squeeze)).lemon == 0
   expect played("@", List.filled(starting_lemon + 1, Move.squeeze)) fails :no_lemon
 }
+
+test "if you've shut the oil out, the cook pours on it" {
+  game = staged(". # . . . 5 / # @ # / . #")
+  expect game.landing_cell(grid.center) == pictures.at(5, 0)
+}
+
+test "there's yolk to set the sauce only if one would be left" {
+  var game = staged("@")
+  game.yolk = 21
+  expect game.has_yolk_to_set()
+
+  game.yolk = 20
+  expect not game.has_yolk_to_set()
+}

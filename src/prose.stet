@@ -49,6 +49,9 @@ pub fn hint(key: Char, turns: Int) -> Text {
   "The naturalist whispers: try [{key}]. I know a way out in {turns.with_noun("turn", "turns")}."
 }
 
+pub const too_little_yolk =
+  "There is too little of you left to set this sauce. You could start again."
+
 pub const no_hint = "The naturalist can see no way out from here, but has been wrong before."
 
 pub table refusal(reason: Refusal) -> Str {

@@ -151,6 +151,7 @@ fn Session.screen(edit self, story: [Text]) -> List<Text> {
     }
   }
 
+  if @game.ending is none and not @game.has_yolk_to_set() { lines.push(prose.too_little_yolk) }
   lines + [@prompt()]
 }
 

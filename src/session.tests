@@ -118,3 +118,13 @@ test "a hint admits it when it finds nothing" {
 
   expect session.respond("hint")[0] == prose.no_hint
 }
+
+test "you're told once there's too little yolk to win" {
+  var session = first_draft(0), was_told = false
+  while session.game.after(:wait)?.ending is none {
+    was_told = session.respond(".").has(prose.too_little_yolk)
+    expect was_told == (session.game.yolk <= 20)
+  }
+
+  expect was_told
+}
