@@ -16,3 +16,19 @@ test "the check refuses moves that stop short, go on too long or suit another bo
   expect not is_won_by(bowl.jug, moves + [:wait])
   expect not is_won_by(Jug { seed: 2 }, moves)
 }
+
+const well_trodden = deal(1)
+
+// Random play from the start dies early, so this leaves the solution partway, among many walls.
+test "straying from the solution never crashes the game, or puts you in oil" (
+  followed: u8,
+  strays: List<Move>,
+) {
+  var game = Game.new(well_trodden.jug)
+  for move in well_trodden.solution.first_items(followed) + strays + List.filled(400, Move.wait) {
+    _ = game.play(move) catch _ { continue }
+    expect game.mixture.tiles[game.you] is :wet | :sour | :spoon
+  }
+
+  expect game.ending is not none
+}

@@ -225,6 +225,10 @@ pub fn Game.play(edit self, move: Move) -> List<Event> {
     }
   }
 
+  // That leaves the turn on which you leave, which can't lose oil or add any other.
+  claim @mixture.poured == old @mixture.poured
+    or (old @announced is some(pour) and @mixture.poured == old @mixture.poured + pour.drop.size)
+
   // The sauce breaks exactly when a creature is past the limit.
   claim if succeeds {
     (@ending is some(:broke)) == any cell in 0..cell_count {

@@ -16,7 +16,14 @@ pub fn Drop.is_small(self) -> Bool { @size <= largest_small }
 // A sour tile has had lemon on it. You can cross it, and oil can't.
 pub type Tile = wet | sour | spoon | drop(Drop) | wall(Oil)
 
+// The claims count oil with this, so that a slip in `Tile.oil` can't hide a loss.
+spec fn oil_in(tile: Tile) -> Int {
+  if tile is :drop(drop) { drop.size } else if tile is :wall(oil) { oil } else { 0 }
+}
+
 pub fn Tile.oil(self) -> Int {
+  claim result == oil_in(self)
+
   match self {
     :wet | :sour | :spoon => 0
     :drop(drop) => drop.size
@@ -31,7 +38,7 @@ pub type Mixture {
   pub readonly poured: Int = 0,
 }
   // Oil is never lost.
-  claim @tiles.sum(tile => tile.oil()) == @poured
+  claim @tiles.sum(tile => oil_in(tile)) == @poured
 
 pub fn Mixture.new(spoon: Cell) -> Mixture {
   claim result.poured == 0

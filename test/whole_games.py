@@ -1,0 +1,87 @@
+#!/usr/bin/env python3
+"""Plays the built program through a pipe, and checks the rules from what it prints alone."""
+import os
+import random
+import re
+import subprocess
+
+PROGRAM = os.environ["PROGRAM"]
+
+
+class Screen:
+    def __init__(self, text):
+        self.text = text
+        lines = text.split("\n")
+        top = next(i for i, line in enumerate(lines) if line.strip() == "_" * 27)
+        cells = {
+            (x, y): lines[top + 1 + y][3 * x + 1 : 3 * x + 4] for x in range(15) for y in range(7)
+        }
+        self.walls = {at for at, glyph in cells.items() if "#" in glyph}
+        self.marks = [at for at, glyph in cells.items() if "!" in glyph]
+        self.sizes = {
+            at: int(found[1])
+            for at, glyph in cells.items()
+            if (found := re.search(r"[a-zA-Z](\d+)", glyph))
+        }
+        self.yolk = int(re.search(r"yolk     (\d+)", text)[1])
+        self.limit = int(re.search(r"breaks past (\d+)", text)[1])
+        coated = re.search(r"You coat [a-z](\d)", text)
+        self.coated = int(coated[1]) if coated else 0
+        announced = re.search(r"overhead: [a-zA-Z](\d)", text)
+        self.announced = int(announced[1]) if announced else 0
+        self.keys = re.findall(r"\[(.)\] ", lines[-2])
+
+
+def play(seed, choose):
+    """Plays to an ending, and returns the last screen's text."""
+    with subprocess.Popen(
+        [PROGRAM, str(seed)], stdin=subprocess.PIPE, stdout=subprocess.PIPE, text=True
+    ) as game:
+
+        def read_to_prompt():
+            text = ""
+            while line := game.stdout.readline():
+                text += line
+                if line.startswith("["):
+                    return text
+            raise AssertionError(f"bowl {seed} ended with no prompt")
+
+        def say(line):
+            print(line, file=game.stdin, flush=True)
+            return read_to_prompt()
+
+        screen = Screen(read_to_prompt())
+        assert not screen.walls and not screen.sizes
+        poured = in_walls = 0
+        while screen.keys:
+            before, screen = screen, Screen(say(choose(screen, say)))
+            where = f"bowl {seed}:\n{before.text}{screen.text}"
+            if "ESCAPED" not in screen.text:
+                poured += before.announced
+                assert len(before.marks) == (before.announced > 0), where
+                assert all(screen.sizes[at] >= before.announced for at in before.marks), where
+            in_walls += screen.coated
+            assert sum(screen.sizes.values()) + in_walls == poured, where
+            assert screen.yolk <= before.yolk, where
+            assert before.walls <= screen.walls, where
+            assert len(screen.walls - before.walls) == (screen.coated > 0), where
+            is_overgrown = any(size > screen.limit for size in screen.sizes.values())
+            assert is_overgrown == ("BROKEN" in screen.text), where
+    assert game.returncode == 0
+    return screen.text
+
+
+def by_hint(_screen, say):
+    return re.search(r"try \[(.)\]", say("hint"))[1]
+
+
+for seed in [*range(15), 2**64 - 1]:
+    assert "ESCAPED" in play(seed, by_hint)
+
+dice = random.Random(1)
+for seed in range(15):
+    play(seed, lambda screen, _say: dice.choice(screen.keys))
+
+odd_input = b"\xff\x00\x1b[2J\n" + b"." * 10_000_000 + b"\n" + b"x" * 10_000_000
+output = subprocess.run([PROGRAM, "1"], input=odd_input, capture_output=True, check=True).stdout
+assert output.count(b"doesn't know that word") == 2 and b"of 10000000 moves" in output
