@@ -16,3 +16,25 @@
 5. Every pour is announced a turn ahead, and lands just as it was announced.
 6. Every seeded bowl can be set and escaped, and a seed always gives the same bowl.
 7. Oil takes at most one step for each of mine, toward me, and a typing slip costs me nothing.
+
+## Other rules that a player would notice
+- A turn goes: your move, the oil's moves (nearest first), the pour, and then the ending, if any.
+- A creature drinks only if it was already beside you when its move came. Diagonals aren't beside.
+- A merged creature has the larger one's species, or in a tie the species of the one that was there.
+- A cut leaves the smaller half in place. The other goes straight back, or else to the left or right
+  of the cut. With no wet cell for it, the cut is refused. Both halves rest for that turn.
+- Between equally good steps, oil takes the one most directly toward you, and then the first of up,
+  left, down and right.
+- Oil with no way to reach you stays still. Oil never enters the spoon's cell.
+- The spoon refuses you until the sauce is set. Oil doesn't move or land on the turn that you leave.
+- Creatures don't count as cutting your thread to the spoon. Only walls do.
+- Coating with your last yolk loses. You're told once too little is left to set the sauce.
+- If several endings come at once, a broken sauce comes first, then no yolk, and then being sealed in.
+- A seed fixes each pour's time, size and species. Its cell is at least three steps from you when it's
+  announced, and where possible is clear of other oil and has a way to you. If no such cell has a
+  way to you, it lands on other oil.
+- A species' note is shown when it's first announced, once in a run of the program.
+- In a line of several moves, only the first can cut, coat, squeeze, cost yolk or lose. The rest
+  also stop at an announcement. A line with any unknown letter plays nothing.
+- A hint's search can miss a win, and never uses lemon.
+- Nothing is saved, and there's no undo. A seed is a whole number from 0 to 2^64 - 1.
