@@ -123,7 +123,7 @@ test "however you play, you never share a cell with oil, and the game ends" (
 ) {
   var game = Game.new(jug)
   for turn in 0..1000 {
-    if game.ending is not none { return }
+    if game.ending is not none { break }
     move = if moves.is_empty() { Move.wait } else { moves[turn % moves.size] }
     _ = game.play(move) catch _ { game.play(:wait) }
     expect game.mixture.tiles[game.you] is not :drop(_) | :wall(_)
