@@ -1,7 +1,7 @@
 // The rules of a turn: your move, then the oil's, then the pour, and whether the game has ended.
 import ./grid { Cell, Direction, Distances, cell_count }
 import ./jug { Jug }
-import ./mixture { Drop, Mixture, largest_small }
+import ./mixture { Drop, Mixture, largest_small, oil_in }
 import ./sliding
 
 // The sauce breaks when a creature is larger than this.
@@ -40,6 +40,8 @@ pub type Game {
   pub readonly spoon: Cell,
   pub readonly yolk: Size = starting_yolk,
   pub readonly lemon: Size = starting_lemon,
+  // Lemon holds all the oil still for this many more of your moves.
+  pub readonly hold: Size = 0,
   pub readonly turn: Size = 0,
   pub readonly ending: Ending? = none,
   // This lands at the end of the next turn.
@@ -50,7 +52,7 @@ pub type Game {
 }
 
 pub fn Game.new(jug: Jug) -> Game {
-  claim result.mixture.poured == 0
+  claim result.mixture.poured == 0 and result.hold == 0
 
   spoon = jug.spoon()
   var game = Game { mixture: Mixture.new(spoon), you: grid.center, spoon, jug }
@@ -116,6 +118,7 @@ fn Game.act(edit self, action: Action, edit events: List<Event>) {
       events.push(:squeezed)
       @mixture.squeeze_lemon(@you, rest: lemon_moves + 1)
       @lemon -= 1
+      @hold = lemon_moves + 1  // This turn takes one off.
     }
     :cut(cell, spill) => {
       events.push(:cut(@drop_in(cell)))
@@ -132,6 +135,7 @@ fn Game.act(edit self, action: Action, edit events: List<Event>) {
 }
 
 fn Game.move_oil(edit self, edit events: List<Event>) {
+  if @hold > 0 { @hold -= 1 }
   advance = sliding.advance(edit @mixture, @you, @spoon)
   for cell in advance.merges { events.push(:merged(@drop_in(cell))) }
   if advance.drunk > 0 { events.push(:drunk(advance.drunk)) }
@@ -191,6 +195,21 @@ fn Game.judge(self) -> Ending? {
   none
 }
 
+// The oil did nothing of its own in a turn. Only a coat took yolk, a cut's halves stayed apart, and
+// every other cell has just the oil that it had, and any that was poured on it.
+spec fn is_still(before: Game, action: Action, after: Game) -> Bool {
+  after.yolk >= before.yolk - (if action is :coat(_) { 1 } else { 0 })
+    and every cell in 0..cell_count {
+      if action is :cut(near, far) and (cell == near or cell == far) {
+        after.mixture.tiles[cell] is :drop(_)
+      } else if action is not :escape and before.announced is some(pour) and pour.cell == cell {
+        oil_in(after.mixture.tiles[cell]) == oil_in(before.mixture.tiles[cell]) + pour.drop.size
+      } else {
+        oil_in(after.mixture.tiles[cell]) == oil_in(before.mixture.tiles[cell])
+      }
+    }
+}
+
 // Plays one turn and returns what happened in it, or fails with the reason that it can't be played.
 pub fn Game.play(edit self, move: Move) -> List<Event> {
   // A refused move costs nothing.
@@ -234,6 +253,16 @@ pub fn Game.play(edit self, move: Move) -> List<Event> {
     (@ending is some(:broke)) == any cell in 0..cell_count {
       @mixture.tiles[cell] is :drop(drop) and drop.size > size_limit
     }
+  }
+
+  // A squeeze starts a hold of three moves, and each move that keeps you in the bowl uses up one.
+  claim if succeeds and @you != @spoon {
+    @hold == if move is :squeeze { 3 } else { max(old @hold - 1, 0) }
+  }
+
+  // On a squeeze and during its hold, no oil slides or drinks.
+  claim if succeeds and (move is :squeeze or old @hold > 0) {
+    is_still(old self, (old self).action_for(move), self)
   }
 
   action = @action_for(move)

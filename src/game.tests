@@ -144,6 +144,51 @@ test "cutting a creature doesn't wake it from the lemon" {
   expect after("@ 4 .", [:squeeze, right, :wait, :wait]) == "@ 2 2"
 }
 
+test "halves that were cut during a hold wake with the rest" {
+  var moves: List<Move> = [:squeeze, :wait, :wait, :wait, :wait]
+  moves[each(1..=3)] = right
+  expect after("@ 4 . . 1", moves[..4]) == "@ 2 2 . 1"
+  expect after("@ 4 . . 1", moves) == "@ 4 . 1 ."
+}
+
+test "a pour on any turn of a hold stays where it lands, and wakes on your fourth move" {
+  (picture, held, awake) = each(
+    ("@ . . . .", "@ . . . 2", "@ . . 2 ."),
+    ("@ . . 1 .", "@ . . 1 2", "@ . 1 2 ."),
+    ("@ . . . 1", "@ . . . 3", "@ . . 3 ."),
+  )
+  first_wedge: List<Move> = [:squeeze, :wait, :wait, :wait]
+  moves = first_wedge.first_items(each(0..=4)) + [:squeeze, :wait, :wait, :wait]
+  landing_turn = each(0..moves.size)
+  var game = staged(picture)
+  for turn, move in moves {
+    if turn == landing_turn {
+      game.announced = Pour { drop: Drop { size: 2 }, cell: pictures.at(4, 0) }
+    }
+
+    _ = game.play(move)
+    expected = if turn < landing_turn { picture } else { held }
+    expect pictures.redraw(picture, game.mixture, game.you) == expected
+  }
+
+  _ = game.play(:wait)
+  expect pictures.redraw(picture, game.mixture, game.you) == awake
+}
+
+test "lemon doesn't stop a pour from breaking the sauce" {
+  var game = staged("@ . . . 6")
+  game.announced = Pour { drop: Drop { size: 4 }, cell: pictures.at(4, 0) }
+  _ = game.play(:squeeze)
+  expect game.ending == :broke
+}
+
+test "a refused move doesn't use up the hold" {
+  var game = played("# @ . . 2", [:squeeze, :wait, :wait])
+  expect game.play(left) fails :wall
+  _ = game.play(:wait)
+  expect game.mixture.drop_cells() == [pictures.at(4, 0)]
+}
+
 test "a sour cell is a door that you can use and oil can't" {
   pen = ". . # # # . / . . @ . 2 # / . . # # # ."
   out: List<Move> = [:squeeze, left, left, :wait, :wait, :wait]

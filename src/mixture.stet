@@ -17,7 +17,7 @@ pub fn Drop.is_small(self) -> Bool { @size <= largest_small }
 pub type Tile = wet | sour | spoon | drop(Drop) | wall(Oil)
 
 // The claims count oil with this, so that a slip in `Tile.oil` can't hide a loss.
-spec fn oil_in(tile: Tile) -> Int {
+pub spec fn oil_in(tile: Tile) -> Int {
   if tile is :drop(drop) { drop.size } else if tile is :wall(oil) { oil } else { 0 }
 }
 

@@ -23,6 +23,11 @@ class Screen:
             for at, glyph in cells.items()
             if (found := re.search(r"[a-zA-Z](\d+)", glyph))
         }
+        # A ! or a second digit takes the place of a creature's *.
+        self.stars = [
+            glyph[0] == "*" for glyph in cells.values() if re.fullmatch(r"[ *][a-zA-Z]\d", glyph)
+        ]
+        self.turn = int(re.search(r"turn     (\d+)", text)[1])
         self.yolk = int(re.search(r"yolk     (\d+)", text)[1])
         self.limit = int(re.search(r"breaks past (\d+)", text)[1])
         coated = re.search(r"You coat [a-z](\d)", text)
@@ -30,6 +35,19 @@ class Screen:
         announced = re.search(r"overhead: [a-zA-Z](\d)", text)
         self.announced = int(announced[1]) if announced else 0
         self.keys = re.findall(r"\[(.)\] ", lines[-2])
+
+
+def is_still(before, after):
+    """Says whether the oil is just where it was, apart from the pour and your own blow."""
+    expected = {at: size for at, size in before.sizes.items() if at not in after.walls}
+    for at in before.marks:
+        expected[at] = expected.get(at, 0) + before.announced
+    changed = {at for at, _ in expected.items() ^ after.sizes.items()}
+    return (
+        len(changed) == (2 if "You cut" in after.text else 0)
+        and expected.keys() <= after.sizes.keys()
+        and after.yolk == before.yolk - (after.coated > 0)
+    )
 
 
 def play(seed, choose):
@@ -53,6 +71,7 @@ def play(seed, choose):
         screen = Screen(read_to_prompt())
         assert not screen.walls and not screen.sizes
         poured = in_walls = 0
+        last_held_turn = 0
         while screen.keys:
             before, screen = screen, Screen(say(choose(screen, say)))
             where = f"bowl {seed}:\n{before.text}{screen.text}"
@@ -60,6 +79,10 @@ def play(seed, choose):
                 poured += before.announced
                 assert len(before.marks) == (before.announced > 0), where
                 assert all(screen.sizes[at] >= before.announced for at in before.marks), where
+                if "Lemon." in screen.text:
+                    last_held_turn = screen.turn + 3
+                assert screen.turn > last_held_turn or is_still(before, screen), where
+                assert all(star == (screen.turn < last_held_turn) for star in screen.stars), where
             in_walls += screen.coated
             assert sum(screen.sizes.values()) + in_walls == poured, where
             assert screen.yolk <= before.yolk, where
@@ -81,6 +104,21 @@ for seed in [*range(15), 2**64 - 1]:
 dice = random.Random(1)
 for seed in range(15):
     play(seed, lambda screen, _say: dice.choice(screen.keys))
+
+
+def squeezing_on(turn):
+    """Follows the hints into a busy bowl, squeezes, and then plays at random."""
+
+    def choose(screen, say):
+        if screen.turn < turn:
+            return by_hint(screen, say)
+        return "l" if screen.turn == turn else dice.choice(screen.keys)
+
+    return choose
+
+
+for seed in range(30):
+    play(seed, squeezing_on(2 * seed))
 
 odd_input = b"\xff\x00\x1b[2J\n" + b"." * 10_000_000 + b"\n" + b"x" * 10_000_000
 output = subprocess.run([PROGRAM, "1"], input=odd_input, capture_output=True, check=True).stdout
