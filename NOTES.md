@@ -16,6 +16,8 @@
 5. Every pour is announced a turn ahead, and lands just as it was announced.
 6. Every seeded bowl can be set and escaped, and a seed always gives the same bowl.
 7. Oil takes at most one step for each of mine, toward me, and a typing slip costs me nothing.
+8. On the turn of a squeeze and for my next three moves, no oil slides or drinks, whenever it was
+   poured.
 
 ## Other rules that a player would notice
 - A turn goes: your move, the oil's moves (nearest first), the pour, and then the ending, if any.
@@ -23,6 +25,10 @@
 - A merged creature has the larger one's species, or in a tie the species of the one that was there.
 - A cut leaves the smaller half in place. The other goes straight back, or else to the left or right
   of the cut. With no wet cell for it, the cut is refused. Both halves rest for that turn.
+- Held oil all wakes together on your fourth move, even if the bowl was empty when you squeezed. A
+  second wedge starts the count again at three, and `again` ends the hold.
+- Lemon doesn't delay a pour, which still merges with any creature in its cell, even if that breaks
+  the sauce.
 - Between equally good steps, oil takes the one most directly toward you, and then the first of up,
   left, down and right.
 - Oil with no way to reach you stays still. Oil never enters the spoon's cell.

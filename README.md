@@ -40,7 +40,7 @@ beside you drinks your yolk.
 |-|-|
 | `w`, `a`, `s` or `d` | Go up, left, down or right. A line such as `ddw` stops early when something needs your eye. |
 | `.` | Wait. |
-| `l` | Squeeze one of your two wedges of lemon. All oil holds still for three moves, and your cell turns sour. |
+| `l` | Squeeze one of your two wedges of lemon. All oil holds still for three moves, even oil that lands in that time, and your cell turns sour. |
 | `hint` | Ask for a move that leads to a win. Following every hint from the start always wins. |
 | `notes`, `help`, `again`, `quit` | Reread the naturalist's notes or the rules, restart the bowl, or leave. |
 
@@ -53,6 +53,8 @@ The last line of each turn lists your moves, and warns of any that would lose at
 - A turn ends with the sauce broken exactly when a creature is larger than 9.
 - The only oil that a turn adds is the pour that was announced before it. Unless you reach the spoon
   on that turn, it does land, in the announced cell.
+- On the turn of a squeeze and for your next three moves, no oil slides or drinks, whenever it was
+  poured. A pour still lands, and adds to any creature in its cell.
 - The step that's chosen for a creature is to a touching cell, never yours, and only a Glint's is
   slantwise. It's nearer to you by the measured walk. The measuring is only tested.
 
@@ -62,5 +64,5 @@ bowl skips that check. A seed has 40 drafts, of which about half pass. If none d
 fixed bowl, which a test shows can be won.
 
 **Only tested:** everything else. That includes which moves are allowed, how each species finds its
-way, that a creature moves only once a turn, lemon, the other endings, hints, and that the screen
-shows the game and its announcements truly.
+way, that a creature moves only once a turn, that oil wakes after lemon and keeps off sour cells,
+the other endings, hints, and that the screen shows the game and its announcements truly.

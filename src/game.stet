@@ -116,9 +116,9 @@ fn Game.act(edit self, action: Action, edit events: List<Event>) {
     :wait => {}
     :squeeze => {
       events.push(:squeezed)
-      @mixture.squeeze_lemon(@you, rest: lemon_moves + 1)
+      @mixture.squeeze_lemon(@you)
       @lemon -= 1
-      @hold = lemon_moves + 1  // This turn takes one off.
+      @hold = lemon_moves
     }
     :cut(cell, spill) => {
       events.push(:cut(@drop_in(cell)))
@@ -134,9 +134,17 @@ fn Game.act(edit self, action: Action, edit events: List<Event>) {
   }
 }
 
-fn Game.move_oil(edit self, edit events: List<Event>) {
-  if @hold > 0 { @hold -= 1 }
-  advance = sliding.advance(edit @mixture, @you, @spoon)
+fn Game.move_oil(edit self, action: Action, edit events: List<Event>) {
+  // The squeeze's own turn is still too, but isn't one of the hold's moves.
+  if action is :squeeze { return }
+  if @hold > 0 {
+    @hold -= 1
+    return
+  }
+
+  // The halves of a cut rest for the turn, or the far one would slide straight back into the near.
+  resting: List<Cell> = if action is :cut(cell, spill) { [cell, spill] } else { [] }
+  advance = sliding.advance(edit @mixture, @you, @spoon, resting)
   for cell in advance.merges { events.push(:merged(@drop_in(cell))) }
   if advance.drunk > 0 { events.push(:drunk(advance.drunk)) }
   @lose_yolk(advance.drunk)
@@ -267,11 +275,26 @@ pub fn Game.play(edit self, move: Move) -> List<Event> {
 
   action = @action_for(move)
   var events = List<Event>()
+  prove (old self).action_for(move) == action
   @act(action, edit events)
+
+  // A held turn is still because your own move shifts oil only by a cut, and the oil's is skipped.
+  prove every cell in 0..cell_count {
+    if action is :cut(near, far) and (cell == near or cell == far) {
+      @mixture.tiles[cell] is :drop(_)
+    } else {
+      oil_in(@mixture.tiles[cell]) == oil_in((old @mixture).tiles[cell])
+    }
+  }
+
+  spec acted = @mixture
   if action is not :escape {
-    @move_oil(edit events)
+    @move_oil(action, edit events)
+    prove if move is :squeeze or old @hold > 0 { identical(@mixture, acted) }
     @land_pour(edit events)
   }
+
+  prove if move is :squeeze or old @hold > 0 { is_still(old self, action, self) }
 
   @turn += 1
   @ending = @judge()

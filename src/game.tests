@@ -51,6 +51,14 @@ test "cutting a large creature is free, and there's time to coat the near half" 
   expect after(". . . / @ 7 .", [right, right]) == ". . 4 / @ # ."
 }
 
+test "both halves of a cut rest for one turn, and other oil doesn't" {
+  picture = "@ 7 . . . 1"
+  expect after(picture, [right]) == "@ 3 4 . 1 ."
+  expect played(picture, [right]).yolk == starting_yolk
+  expect after(picture, [right, :wait]) == "@ 7 . 1 . ."
+  expect played(picture, [right, :wait]).yolk == starting_yolk - 1
+}
+
 test "the far half spills to a side if it must, and with no room there's no cut" {
   expect after(". . . / @ 5 # / . . .", [right]) == ". 3 . / @ 2 # / . . ."
   expect after(". # . / @ 5 # / . . .", [right]) == ". # . / @ 2 # / . 3 ."

@@ -8,8 +8,8 @@ pub type Oil = Int where it >= 1
 // A creature of this size or less can be coated, and a larger one can be cut.
 pub const largest_small = 3
 
-// One oil creature. It stays where it is for the next `rest` turns.
-pub data Drop { size: Oil, species: Species = :bead, rest: Size = 0 }
+// One oil creature.
+pub data Drop { size: Oil, species: Species = :bead }
 
 pub fn Drop.is_small(self) -> Bool { @size <= largest_small }
 
@@ -79,7 +79,7 @@ fn joined(tile: Tile, arriving: Drop) -> Tile {
 
   :drop(resident) = tile else return :drop(arriving)
   species = if arriving.size > resident.size { arriving.species } else { resident.species }
-  :drop(Drop { size: resident.size + arriving.size, species, rest: resident.rest })
+  :drop(Drop { size: resident.size + arriving.size, species })
 }
 
 pub fn Mixture.pour(edit self, cell: Cell, drop: Drop) {
@@ -100,8 +100,7 @@ pub fn Mixture.slide(edit self, from: Cell, to: Cell) {
   @tiles[to] = joined(@tiles[to], drop)
 }
 
-// Leaves the smaller half of a large creature where it was, and puts the other on a wet cell. Both
-// rest for a turn, or the far one would slide straight back into the near one.
+// Leaves the smaller half of a large creature where it was, and puts the other on a wet cell.
 pub fn Mixture.cut(edit self, cell: Cell, spill: Cell) {
   require @tiles[cell] is :drop(large) and not large.is_small() and @tiles[spill] is :wet
   claim @poured == old @poured and same_walls(self, old self)
@@ -110,9 +109,8 @@ pub fn Mixture.cut(edit self, cell: Cell, spill: Cell) {
 
   drop = @drop_at(cell) else panic("only a creature can be cut")
   half = drop.size / 2
-  rest = max(drop.rest, 1)
-  @tiles[cell] = :drop(Drop { ..drop, size: half, rest })
-  @tiles[spill] = :drop(Drop { ..drop, size: drop.size - half, rest })
+  @tiles[cell] = :drop(Drop { ..drop, size: half })
+  @tiles[spill] = :drop(Drop { ..drop, size: drop.size - half })
 }
 
 pub fn Mixture.coat(edit self, cell: Cell) {
@@ -126,22 +124,10 @@ pub fn Mixture.coat(edit self, cell: Cell) {
   @tiles[cell] = :wall(@tiles[cell].oil())
 }
 
-// Sours a cell for good, and makes every creature rest.
-pub fn Mixture.squeeze_lemon(edit self, cell: Cell, rest: Size) {
+// Sours a cell for good.
+pub fn Mixture.squeeze_lemon(edit self, cell: Cell) {
   require @tiles[cell] is :wet | :sour
   claim @poured == old @poured and same_walls(self, old self)
 
   @tiles[cell] = :sour
-  for other in grid.cells {
-    if @tiles[other] is :drop(drop) { @tiles[other] = :drop(Drop { ..drop, rest }) }
-  }
-}
-
-// Takes a turn off the rest of the creature in this cell.
-pub fn Mixture.recover(edit self, cell: Cell) {
-  claim @poured == old @poured and same_walls(self, old self)
-
-  if @tiles[cell] is :drop(drop) and drop.rest > 0 {
-    @tiles[cell] = :drop(Drop { ..drop, rest: drop.rest - 1 })
-  }
 }

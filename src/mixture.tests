@@ -17,14 +17,11 @@ test "creatures that meet merge, by sliding or by being poured" {
   expect mixture.sizes() == [(51, 9)] and mixture.poured == 9
 }
 
-test "a cut leaves the smaller half in place, and both halves rest for one turn" {
+test "a cut leaves the smaller half in place" {
   var mixture = with_drops([(50, 7)])
   mixture.cut(50, 51)
-  expect mixture.drop_at(50) == Drop { size: 3, rest: 1 }
-  expect mixture.drop_at(51) == Drop { size: 4, rest: 1 }
-
-  mixture.recover(50)
   expect mixture.drop_at(50) == Drop { size: 3 }
+  expect mixture.drop_at(51) == Drop { size: 4 }
 }
 
 test "a coated creature's oil is in its wall" {

@@ -55,7 +55,8 @@ fn next_step(
   }
 }
 
-pub fn advance(edit mixture: Mixture, you: Cell, spoon: Cell) -> Advance {
+// The creatures in the `resting` cells neither step nor drink.
+pub fn advance(edit mixture: Mixture, you: Cell, spoon: Cell, resting: [Cell] = []) -> Advance {
   claim mixture.poured == old mixture.poured and same_walls(mixture, old mixture)
 
   steps = steps_to(you, mixture)
@@ -64,10 +65,9 @@ pub fn advance(edit mixture: Mixture, you: Cell, spoon: Cell) -> Advance {
   // The nearest go first, and every step is to a nearer cell. So no creature moves twice, and one
   // that follows another only catches it if the leader has stopped.
   for from in mixture.drop_cells().sorted_by(cell => steps[cell]) {
+    if resting.has(from) { continue }
     drop = mixture.drop_at(from) else panic("a creature stays put until its own turn")
-    if drop.rest > 0 {
-      mixture.recover(from)
-    } else if steps[from] == 1 {
+    if steps[from] == 1 {
       advance.drunk += drop.species.thirst
     } else if next_step(mixture, drop.species, from, you, spoon, steps) is some(to) {
       if mixture.tiles[to] is :drop(_) { advance.merges.push_unique(to) }

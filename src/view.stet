@@ -41,7 +41,7 @@ fn glyph(game: Game, cell: Cell, is_on_thread: Bool) -> Text {
     :spoon => "(_)"
     :wall(_) => wall_glyph(cell, game.you)
     :drop(drop) => {
-      mark = if incoming is not none { "!" } else if drop.rest > 0 { "*" } else { " " }
+      mark = if incoming is not none { "!" } else if game.hold > 0 { "*" } else { " " }
       "{mark}{label(drop)}".last_bytes(3)  // A size that breaks the sauce has two digits.
     }
     :sour => " * "
