@@ -1,12 +1,7 @@
 # Notes
 
 ## Open questions about the spec
-- **When is the sauce "set"?** The spec doesn't say. Here it is set once a shown amount of oil is in
-  walls. The pouring never stops, so the last walk to the spoon is still a chase.
-- **What does a creature do when it reaches you?** The spec doesn't say. Here it stays beside you,
-  and drinks yolk on each later turn.
-- **Does "every seeded bowl can be set and escaped" hold after any move?** It's read as holding from
-  the first turn. You can still wall yourself in, and that loses.
+None.
 
 ## Rules that must always hold
 1. Oil is never lost. All that was poured is in a creature or in a wall.
@@ -14,14 +9,17 @@
 3. A creature that I coat is a wall forever, and there are no other walls.
 4. The sauce breaks when one creature grows past the size that I'm shown, and at no other time.
 5. Every pour is announced a turn ahead, and lands just as it was announced.
-6. Every seeded bowl can be set and escaped, and a seed always gives the same bowl.
+6. Every seeded bowl can be set and escaped from its first turn, though I can still spoil it. A seed
+   always gives the same bowl.
 7. Oil takes at most one step for each of mine, toward me, and a typing slip costs me nothing.
 8. On the turn of a squeeze and for my next three moves, no oil slides or drinks, whenever it was
    poured.
 
 ## Other rules that a player would notice
 - A turn goes: your move, the oil's moves (nearest first), the pour, and then the ending, if any.
-- A creature drinks only if it was already beside you when its move came. Diagonals aren't beside.
+- The sauce sets at 60 oil in walls, and the pouring goes on after that.
+- A creature that's left beside you stays there and drinks, but only if it was already beside you
+  when its move came. Diagonals aren't beside.
 - A merged creature has the larger one's species, or in a tie the species of the one that was there.
 - A cut leaves the smaller half in place. The other goes straight back, or else to the left or right
   of the cut. With no wet cell for it, the cut is refused. Both halves rest for that turn.
