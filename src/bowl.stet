@@ -33,7 +33,9 @@ fn taste(jug: Jug) -> Bowl? {
   Bowl { jug, solution }
 }
 
-pub fn deal(seed: u64, drafts: u8 = draft_count) -> Bowl {
+// It can't reach a clock, a file or the machine's random numbers, so only the seed decides the
+// bowl.
+pub fn deal(seed: u64, drafts: u8 = draft_count) -> Bowl uses nothing {
   for draft in 0..drafts {
     if taste(Jug { seed, draft }) is some(bowl) { return bowl }
   }

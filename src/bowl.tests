@@ -8,6 +8,13 @@ test "a seed gets a bowl of its own, and the same one each time" {
   expect bowl.jug.seed == seed and bowl == deal(seed)
 }
 
+// The search picks the draft, so a change to its weights or its width deals other bowls. Players
+// pass seeds on, so don't make one that fails this.
+test "a seed is served the draft that it has always had" {
+  (seed, draft) = each((0, 1), (1, 0), (7, 2), (10, 3), (47, 5), (142, 11))
+  expect deal(u64(seed)).jug == Jug { seed: u64(seed), draft: u8(draft) }
+}
+
 test "the check refuses moves that stop short, go on too long or suit another bowl" {
   bowl = deal(1)
   moves = bowl.solution

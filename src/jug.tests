@@ -1,3 +1,4 @@
+import fnv
 import ./game
 
 test "the first serving can be coated, and none breaks the sauce by itself" (jug: Jug, index: u16) {
@@ -24,4 +25,21 @@ test "some servings are hurried, but each has a turn in which to be announced" (
   pauses = List.filled_by(100, index => jug.serving(index).pause)
   expect pauses.has(hurried_pause) and pauses.any(pause => pause > hurried_pause)
   expect pauses.all(pause => pause >= 1)
+}
+
+// Sums up a jug's spoon, and more of its servings than any game reaches.
+fn checksum(jug: Jug) -> u32 {
+  servings = List.filled_by(100, index => jug.serving(index))
+  words = servings.map(one => "{one.drop.species.letter}{one.drop.size} {one.aim} {one.pause}")
+  fnv.hash_32("{jug.spoon()}: {words.join(", ")}")
+}
+
+// Players pass seeds on. If this fails, mend the code, and leave the numbers alone.
+test checksum {
+  Jug { seed: 0 }                          => 370616369
+  Jug { seed: 0, draft: 39 }               => 2110495027
+  Jug { seed: 7 }                          => 4292376688
+  Jug { seed: 7, draft: 39 }               => 1379283877
+  Jug { seed: u64.max_value() }            => 3793749098
+  Jug { seed: u64.max_value(), draft: 39 } => 4271277521
 }

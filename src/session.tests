@@ -224,3 +224,30 @@ test "starting again ends the hold" {
   _ = session.respond("again")
   expect session.watch("..") == ["b2 (0, 3)", "b2 (1, 3)"]
 }
+
+// Lists each pour that's announced as the keys are played: its turn, creature, column and row.
+fn pours_met(seed: u64, keys: Str) -> Text {
+  var session = opened_with(seed, ""), pours = List<Text>()
+  for key in keys.chars {
+    if session.game.announced is some(pour) {
+      (x, y) = (grid.column(pour.cell), grid.row(pour.cell))
+      pours.push("{session.game.turn} {view.label(pour.drop)} ({x}, {y})")
+    }
+
+    _ = session.respond("{key}")
+  }
+
+  expect session.game.ending == :escaped
+  pours.join(", ")
+}
+
+// These keys were written down, and aren't the search's, which is free to find another way to win.
+test "a seed's pours are the ones that it has always had, to the end of a game" {
+  keys = "s.sdw.awwa.adddddsddsddadaaawwaaaada.ssdwaa.wasaas.ads......awd...wwddddaasssdsddsaadwwdddwwaasdssaadsds.dwwwwd"
+  expect pours_met(11, keys)
+    == [
+      "0 b2 (9, 6), 4 b3 (6, 3), 9 b3 (4, 2), 14 g3 (12, 2), 19 G5 (14, 3), 21 b2 (5, 4)",
+      "28 T5 (3, 6), 30 G5 (6, 3), 40 g3 (1, 2), 49 u3 (5, 3), 58 g2 (4, 1), 66 U6 (9, 1)",
+      "78 M6 (11, 3), 80 u3 (11, 0), 82 u3 (2, 3), 91 H4 (3, 6), 101 u3 (5, 5), 110 B5 (0, 3)",
+    ].join(", ")
+}

@@ -1,9 +1,11 @@
 #!/usr/bin/env python3
 """Plays the built program through a pipe, and checks the rules from what it prints alone."""
 import os
+import pathlib
 import random
 import re
 import subprocess
+import zlib
 
 PROGRAM = os.environ["PROGRAM"]
 
@@ -16,6 +18,7 @@ class Screen:
         cells = {
             (x, y): lines[top + 1 + y][3 * x + 1 : 3 * x + 4] for x in range(15) for y in range(7)
         }
+        self.spoon = next(at for at, glyph in cells.items() if "(" in glyph)
         self.walls = {at for at, glyph in cells.items() if "#" in glyph}
         self.marks = [at for at, glyph in cells.items() if "!" in glyph]
         self.sizes = {
@@ -32,8 +35,9 @@ class Screen:
         self.limit = int(re.search(r"breaks past (\d+)", text)[1])
         coated = re.search(r"You coat [a-z](\d)", text)
         self.coated = int(coated[1]) if coated else 0
-        announced = re.search(r"overhead: [a-zA-Z](\d)", text)
-        self.announced = int(announced[1]) if announced else 0
+        announced = re.search(r"overhead: ([a-zA-Z])(\d)", text)
+        self.announced = int(announced[2]) if announced else 0
+        self.announced_letter = announced[1] if announced else ""
         self.keys = re.findall(r"\[(.)\] ", lines[-2])
 
 
@@ -119,6 +123,30 @@ def squeezing_on(turn):
 
 for seed in range(30):
     play(seed, squeezing_on(2 * seed))
+
+
+def fingerprint(seed):
+    """Sums up every pour of a long game. It asks for no hints, since those are free to change."""
+    pours = []
+
+    def choose(screen, _say):
+        if screen.announced:
+            pours.append(
+                (screen.turn, screen.spoon, screen.marks, screen.announced_letter, screen.announced)
+            )
+        blows = re.findall(r"\[(.)\] (?:coat|cut) \w+(?:  |$)", screen.text)
+        keys = blows or [key for key in screen.keys if key != "l" or screen.turn % 20 == 19]
+        return keys[zlib.crc32(f"{seed} {screen.turn}".encode()) % len(keys)]
+
+    play(seed, choose)
+    return f"{seed} {len(pours)} {zlib.crc32(repr(pours).encode()):08x}"
+
+
+# Players pass seeds on. If this fails, mend the program, and don't write the file again.
+for known in pathlib.Path(__file__).with_name("known_bowls.txt").read_text().splitlines():
+    if not known.startswith("#"):
+        found = fingerprint(int(known.split()[0]))
+        assert found == known, f"a seed's bowl has changed: it was {known}, and is {found}"
 
 odd_input = b"\xff\x00\x1b[2J\n" + b"." * 10_000_000 + b"\n" + b"x" * 10_000_000
 output = subprocess.run([PROGRAM, "1"], input=odd_input, capture_output=True, check=True).stdout
