@@ -50,6 +50,7 @@ The last line of each turn lists your moves, and warns of any that would lose at
 - Oil is never lost: the creatures and the walls always add up to all that was poured.
 - No move adds yolk, and a move that's refused changes nothing.
 - A wall never changes. A new one was a small creature beside you, and took yolk if you had any.
+- A cut makes two halves of the same species, which differ by one at most. The smaller stays put.
 - A turn ends with the sauce broken exactly when a creature is larger than 9.
 - The only oil that a turn adds is the pour that was announced before it. Unless you reach the spoon
   on that turn, it does land, in the announced cell.

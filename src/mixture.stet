@@ -55,6 +55,24 @@ pub spec fn same_walls(a: Mixture, b: Mixture) -> Bool {
   }
 }
 
+// The two differ in no cell but these.
+pub spec fn same_except(a: Mixture, b: Mixture, one: Cell, other: Cell) -> Bool {
+  every cell in 0..cell_count {
+    if cell != one and cell != other { a.tiles[cell] == b.tiles[cell] }
+  }
+}
+
+// `near` and `far` are the halves of `whole`, and of its species. `far` has any odd unit.
+pub spec fn are_halves(whole: Tile, near: Tile, far: Tile) -> Bool {
+  whole is :drop(parent)
+    and near is :drop(smaller)
+    and far is :drop(larger)
+    and smaller.size + larger.size == parent.size
+    and 0 <= larger.size - smaller.size <= 1
+    and smaller.species == parent.species
+    and larger.species == parent.species
+}
+
 pub fn Mixture.drop_at(self, cell: Cell) -> Drop? {
   if @tiles[cell] is :drop(drop) { drop } else { none }
 }
@@ -106,6 +124,8 @@ pub fn Mixture.cut(edit self, cell: Cell, spill: Cell) {
   claim @poured == old @poured and same_walls(self, old self)
   claim @tiles[cell] is :drop(near) and near.size < (old @tiles)[cell].oil()
   claim @tiles[spill] is :drop(far) and far.size < (old @tiles)[cell].oil()
+  claim are_halves((old @tiles)[cell], @tiles[cell], @tiles[spill])
+  claim same_except(self, old self, cell, spill)
 
   drop = @drop_at(cell) else panic("only a creature can be cut")
   half = drop.size / 2
