@@ -57,7 +57,7 @@ The last line of each turn lists your moves, and warns of any that would lose at
 - On the turn of a squeeze and for your next three moves, no oil slides or drinks, whenever it was
   poured. A pour still lands, and adds to any creature in its cell.
 - The step that's chosen for a creature is to a touching cell, never yours, and only a Glint's is
-  slantwise. It's nearer to you by the measured walk. The measuring is only tested.
+  slantwise. It's nearer to you by the measured walk, and the measuring finds the shortest.
 
 **Checked on every run:** that the bowl can be set and escaped. Before a bowl is served, a search
 finds winning moves, which use no lemon, and they're replayed by the real rules. It's proved that no
