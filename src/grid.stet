@@ -24,7 +24,7 @@ const insets = [3, 1, 0, 0, 0, 1, 3]
 // Returns how many cells the bowl's curve takes off each end of a row.
 pub fn inset(row: Int) -> Int { insets[row] }
 
-// The claims know the bowl's shape by these two, and not by the code that they check.
+// The claims know the bowl's shape by these three, and not by the code that they check.
 pub spec fn is_inside(cell: Cell) -> Bool {
   x = cell % 15
   match cell / 15 {
@@ -36,6 +36,10 @@ pub spec fn is_inside(cell: Cell) -> Bool {
 
 pub spec fn is_beside(a: Cell, b: Cell) -> Bool {
   b == a - 15 or b == a + 15 or (b == a - 1 and a % 15 != 0) or (b == a + 1 and b % 15 != 0)
+}
+
+pub spec fn is_slantwise(a: Cell, b: Cell) -> Bool {
+  (a % 15 - b % 15).abs() == 1 and (a / 15 - b / 15).abs() == 1
 }
 
 pub fn column(cell: Cell) -> Int { cell % width }
@@ -60,6 +64,11 @@ fn list_cells() -> List<Cell> {
 // The cells that are inside the bowl, in reading order.
 pub const cells: List<Cell> = list_cells()
 
+pub proof fn cells_fill_the_bowl() {
+  claim every cell: Cell { cells.has(cell) == is_inside(cell) }
+  claim cells.all_distinct(cell => cell)
+}
+
 pub fn shifted(cell: Cell, dx: Int, dy: Int) -> Cell? { cell_at(column(cell) + dx, row(cell) + dy) }
 
 pub fn neighbor(cell: Cell, direction: Direction) -> Cell? {
@@ -77,11 +86,19 @@ pub fn is_on_rim(cell: Cell) -> Bool {
 
 // Returns the cells that share a side with this one: up, left, down and right, in that order.
 pub fn sides(cell: Cell) -> List<Cell> {
+  claim every other: Cell {
+    result.has(other) == (is_inside(other) and is_beside(cell, other))
+  }
+
   Direction.all.filter_map(direction => neighbor(cell, direction))
 }
 
 // Returns the cells that share only a corner with this one.
 pub fn corners(cell: Cell) -> List<Cell> {
+  claim every other: Cell {
+    result.has(other) == (is_inside(other) and is_slantwise(cell, other))
+  }
+
   [(-1, -1), (-1, 1), (1, 1), (1, -1)].filter_map(((dx, dy)) => shifted(cell, dx, dy))
 }
 

@@ -31,7 +31,14 @@ pub fn Tile.oil(self) -> Int {
   }
 }
 
-pub fn Tile.admits_oil(self) -> Bool { self is :wet | :drop(_) }
+// Oil can't enter a wall, a sour cell or the spoon.
+pub spec fn is_open(tile: Tile) -> Bool { tile is not :wall(_) | :sour | :spoon }
+
+pub fn Tile.admits_oil(self) -> Bool {
+  claim result == is_open(self)
+
+  self is :wet | :drop(_)
+}
 
 pub type Mixture {
   pub readonly tiles: [Tile; cell_count] = [:wet; cell_count],
@@ -53,6 +60,25 @@ pub spec fn same_walls(a: Mixture, b: Mixture) -> Bool {
   every cell in 0..cell_count {
     if a.tiles[cell] is :wall(_) or b.tiles[cell] is :wall(_) { a.tiles[cell] == b.tiles[cell] }
   }
+}
+
+// The two have just the same walls, sour cells and spoon.
+pub spec fn same_obstacles(a: Mixture, b: Mixture) -> Bool {
+  every cell in 0..cell_count {
+    if not is_open(a.tiles[cell]) or not is_open(b.tiles[cell]) { a.tiles[cell] == b.tiles[cell] }
+  }
+}
+
+// `after` is what the tile `before` holds once a creature has arrived, and merged with any there.
+pub spec fn has_arrived(arriving: Drop, before: Tile, after: Tile) -> Bool {
+  is_open(before)
+    and after is :drop(drop)
+    and drop.size == oil_in(before) + arriving.size
+    and if before is :drop(resident) and resident.size >= arriving.size {
+      drop.species == resident.species
+    } else {
+      drop.species == arriving.species
+    }
 }
 
 // The two differ in no cell but these.
@@ -78,6 +104,13 @@ pub fn Mixture.drop_at(self, cell: Cell) -> Drop? {
 }
 
 pub fn Mixture.drop_cells(self) -> List<Cell> {
+  claim every cell: Cell {
+    result.has(cell) == (grid.is_inside(cell) and @tiles[cell] is :drop(_))
+  }
+
+  claim result.all_distinct(cell => cell)
+
+  proof grid.cells_fill_the_bowl()
   grid.cells.filter(cell => @tiles[cell] is :drop(_))
 }
 
@@ -104,6 +137,8 @@ pub fn Mixture.pour(edit self, cell: Cell, drop: Drop) {
   require @tiles[cell].admits_oil()
   claim @poured == old @poured + drop.size and same_walls(self, old self)
   claim @tiles[cell] is :drop(landed) and landed.size == (old @tiles)[cell].oil() + drop.size
+  claim has_arrived(drop, (old @tiles)[cell], @tiles[cell])
+    and same_except(self, old self, cell, cell)
 
   @tiles[cell] = joined(@tiles[cell], drop)
   @poured += drop.size
@@ -112,6 +147,8 @@ pub fn Mixture.pour(edit self, cell: Cell, drop: Drop) {
 pub fn Mixture.slide(edit self, from: Cell, to: Cell) {
   require from != to and @tiles[to].admits_oil()
   claim @poured == old @poured and same_walls(self, old self)
+  claim (old @tiles)[from] is :drop(drop) and has_arrived(drop, (old @tiles)[to], @tiles[to])
+  claim @tiles[from] is :wet and same_except(self, old self, from, to)
 
   drop = @drop_at(from) else panic("only a creature can slide")
   @tiles[from] = :wet

@@ -1,0 +1,38 @@
+// How the sums in the claims on `advance` change as each creature moves.
+part of sliding
+
+import arrays
+
+const in_place: Destinations = arrays.filled_by(cell => cell)
+
+proof fn none_sent_at_first(cell: Cell, before: Mixture) {
+  claim oil_sent_to(cell, in_place, before) == oil_in(before.tiles[cell])
+
+  sum_differs_at(
+    range_list(0, cell_count),
+    cell,
+    from => if in_place[from] == cell { oil_in(before.tiles[from]) } else { 0 },
+    _ => 0,
+  )
+}
+
+proof fn one_more_sent(
+  cell: Cell,
+  went: Destinations,
+  next: Destinations,
+  from: Cell,
+  before: Mixture,
+) {
+  require went[from] == from, every other: Cell { other == from or next[other] == went[other] }
+  claim oil_sent_to(cell, next, before)
+    == oil_sent_to(cell, went, before)
+      + (if next[from] == cell { oil_in(before.tiles[from]) } else { 0 })
+      - (if from == cell { oil_in(before.tiles[from]) } else { 0 })
+
+  sum_differs_at(
+    range_list(0, cell_count),
+    from,
+    other => if next[other] == cell { oil_in(before.tiles[other]) } else { 0 },
+    other => if went[other] == cell { oil_in(before.tiles[other]) } else { 0 },
+  )
+}
