@@ -1,7 +1,11 @@
 // The rules of a turn: your move, then the oil's, then the pour, and whether the game has ended.
-import ./grid { Cell, Direction, Distances, cell_count }
+part rules
+
+import ./grid { Cell, Direction, Distances, cell_count, is_beside, is_inside }
 import ./jug { Jug }
-import ./mixture { Drop, Mixture, largest_small, oil_in }
+import ./mixture {
+  Drop, Mixture, are_halves, has_arrived, largest_small, oil_in, same_except, same_obstacles,
+}
 import ./sliding
 
 // The sauce breaks when a creature is larger than this.
@@ -83,6 +87,8 @@ fn Game.spill_cell(self, cell: Cell, direction: Direction) -> Cell? {
 }
 
 pub fn Game.action_for(self, move: Move) -> Action {
+  claim if succeeds { comes_to(self, move, result) } else { is_refused(self, move) }
+
   if @ending is not none { fail Refusal.game_over }
   match move {
     :go(direction) => @action_toward(direction)
@@ -110,6 +116,8 @@ pub fn Game.drop_in(self, cell: Cell) -> Drop {
 fn Game.lose_yolk(edit self, amount: Size) { @yolk -= min(amount, @yolk) }
 
 fn Game.act(edit self, action: Action, edit events: List<Event>) {
+  claim has_acted(old self, action, @mixture)
+
   match action {
     :step(cell) => @you = cell
     :escape => @you = @spoon
@@ -203,23 +211,14 @@ fn Game.judge(self) -> Ending? {
   none
 }
 
-// The oil did nothing of its own in a turn. Only a coat took yolk, a cut's halves stayed apart, and
-// every other cell has just the oil that it had, and any that was poured on it.
-spec fn is_still(before: Game, action: Action, after: Game) -> Bool {
-  after.yolk >= before.yolk - (if action is :coat(_) { 1 } else { 0 })
-    and every cell in 0..cell_count {
-      if action is :cut(near, far) and (cell == near or cell == far) {
-        after.mixture.tiles[cell] is :drop(_)
-      } else if action is not :escape and before.announced is some(pour) and pour.cell == cell {
-        oil_in(after.mixture.tiles[cell]) == oil_in(before.mixture.tiles[cell]) + pour.drop.size
-      } else {
-        oil_in(after.mixture.tiles[cell]) == oil_in(before.mixture.tiles[cell])
-      }
-    }
-}
-
 // Plays one turn and returns what happened in it, or fails with the reason that it can't be played.
 pub fn Game.play(edit self, move: Move) -> List<Event> {
+  // A move is refused only if the rules don't allow it.
+  claim fails == is_refused(old self, move)
+
+  // A turn is your move, one step for the oil and the pour, and nothing else changes the bowl.
+  claim if succeeds { is_turn(old self, (old self).action_for(move), self) }
+
   // A refused move costs nothing.
   claim if fails { self == old self }
 
@@ -291,7 +290,10 @@ pub fn Game.play(edit self, move: Move) -> List<Event> {
   if action is not :escape {
     @move_oil(action, edit events)
     prove if move is :squeeze or old @hold > 0 { identical(@mixture, acted) }
+    spec slid = @mixture
+    prove has_oil_moved(old self, action, @you, acted, slid)
     @land_pour(edit events)
+    prove has_landed(old @announced, slid, @mixture)
   }
 
   prove if move is :squeeze or old @hold > 0 { is_still(old self, action, self) }

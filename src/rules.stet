@@ -1,0 +1,113 @@
+// The rules of a turn, as the claims in game.stet state them. None of this runs. Numbers are
+// written out, so that a slip in one of the code's constants can't change the rule too.
+part of game
+
+spec fn has_set(mixture: Mixture) -> Bool {
+  mixture.tiles.sum(tile => if tile is :wall(oil) { oil } else { 0 }) >= 60
+}
+
+spec fn aims_at(game: Game, move: Move, cell: Cell) -> Bool {
+  move is :go(direction) and grid.neighbor(game.you, direction) == cell
+}
+
+// The rules allow the move, and this is what it does.
+spec fn comes_to(game: Game, move: Move, action: Action) -> Bool {
+  tiles = game.mixture.tiles
+  game.ending is none and match action {
+    :wait => move is :wait
+    :squeeze => move is :squeeze and game.lemon > 0
+    :step(cell) => aims_at(game, move, cell) and tiles[cell] is :wet | :sour
+    :escape => has_set(game.mixture)
+      and any cell: Cell { aims_at(game, move, cell) and tiles[cell] is :spoon }
+    :coat(cell) => aims_at(game, move, cell) and tiles[cell] is :drop(drop) and drop.size <= 3
+    :cut(near, far) => aims_at(game, move, near)
+      and tiles[near] is :drop(drop)
+      and drop.size > 3
+      and is_beside(near, far)
+      and is_inside(far)
+      and far != game.you
+      and tiles[far] is :wet
+  }
+}
+
+spec fn is_refused(game: Game, move: Move) -> Bool {
+  every action: Action { not comes_to(game, move, action) }
+}
+
+// `acted` is the bowl once your own move is made.
+spec fn has_acted(before: Game, action: Action, acted: Mixture) -> Bool {
+  mixture = before.mixture
+  match action {
+    :step(_) | :escape | :wait => acted.tiles == mixture.tiles
+    :squeeze =>
+      acted.tiles[before.you] is :sour and same_except(acted, mixture, before.you, before.you)
+    :coat(cell) => acted.tiles[cell] is :wall(oil)
+      and oil == oil_in(mixture.tiles[cell])
+      and same_except(acted, mixture, cell, cell)
+    :cut(near, far) => are_halves(mixture.tiles[near], acted.tiles[near], acted.tiles[far])
+      and same_except(acted, mixture, near, far)
+  }
+}
+
+spec fn is_oil_awake(before: Game, action: Action) -> Bool {
+  action is not :squeeze | :escape and before.hold == 0
+}
+
+spec fn halves(action: Action) -> [Cell] {
+  if action is :cut(near, far) { [near, far] } else { [] }
+}
+
+// `slid` is the bowl once the oil has had its move.
+spec fn has_oil_moved(
+  before: Game,
+  action: Action,
+  you: Cell,
+  acted: Mixture,
+  slid: Mixture,
+) -> Bool {
+  if is_oil_awake(before, action) {
+    sliding.has_stepped(acted, slid, you, halves(action)) and same_obstacles(acted, slid)
+  } else {
+    slid.tiles == acted.tiles
+  }
+}
+
+spec fn has_landed(announced: Pour?, slid: Mixture, after: Mixture) -> Bool {
+  if announced is some(pour) {
+    has_arrived(pour.drop, slid.tiles[pour.cell], after.tiles[pour.cell])
+      and same_except(after, slid, pour.cell, pour.cell)
+  } else {
+    after.tiles == slid.tiles
+  }
+}
+
+spec fn is_turn(before: Game, action: Action, after: Game) -> Bool {
+  after.turn == before.turn + 1
+    and after.spoon == before.spoon
+    and if action is :escape {
+      after.you == before.spoon and after.mixture.tiles == before.mixture.tiles
+    } else {
+      after.you == (if action is :step(cell) { cell } else { before.you }) and any acted: Mixture {
+        any slid: Mixture {
+          has_acted(before, action, acted)
+            and has_oil_moved(before, action, after.you, acted, slid)
+            and has_landed(before.announced, slid, after.mixture)
+        }
+      }
+    }
+}
+
+// The oil did nothing of its own in a turn. Only a coat took yolk, a cut's halves stayed apart, and
+// every other cell has just the oil that it had, and any that was poured on it.
+spec fn is_still(before: Game, action: Action, after: Game) -> Bool {
+  after.yolk >= before.yolk - (if action is :coat(_) { 1 } else { 0 })
+    and every cell in 0..cell_count {
+      if action is :cut(near, far) and (cell == near or cell == far) {
+        after.mixture.tiles[cell] is :drop(_)
+      } else if action is not :escape and before.announced is some(pour) and pour.cell == cell {
+        oil_in(after.mixture.tiles[cell]) == oil_in(before.mixture.tiles[cell]) + pour.drop.size
+      } else {
+        oil_in(after.mixture.tiles[cell]) == oil_in(before.mixture.tiles[cell])
+      }
+    }
+}
