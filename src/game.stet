@@ -225,6 +225,11 @@ pub fn Game.play(edit self, move: Move) -> List<Event> {
   // Yolk only dwindles.
   claim @yolk <= old @yolk
 
+  // It falls by just what a coat and the creatures beside you take.
+  claim if succeeds {
+    @yolk == max(old @yolk - yolk_taken(old self, (old self).action_for(move), @you), 0)
+  }
+
   // A wall is forever.
   claim every cell in 0..cell_count {
     if (old @mixture).tiles[cell] is :wall(_) { @mixture.tiles[cell] == (old @mixture).tiles[cell] }

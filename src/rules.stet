@@ -97,6 +97,18 @@ spec fn is_turn(before: Game, action: Action, after: Game) -> Bool {
     }
 }
 
+// A coat takes one yolk. Then, unless lemon holds them, the creatures that were beside the cell
+// that you end in drink, apart from any that you've just struck.
+spec fn yolk_taken(before: Game, action: Action, you: Cell) -> Int {
+  struck = if action is :coat(cell) { [cell][..] } else { halves(action) }
+  (if action is :coat(_) { 1 } else { 0 })
+    + if is_oil_awake(before, action) {
+      sliding.thirst_beside(you, before.mixture, struck)
+    } else {
+      0
+    }
+}
+
 // The oil did nothing of its own in a turn. Only a coat took yolk, a cut's halves stayed apart, and
 // every other cell has just the oil that it had, and any that was poured on it.
 spec fn is_still(before: Game, action: Action, after: Game) -> Bool {

@@ -1,7 +1,7 @@
 // The oil's half of a turn: each creature takes one step toward you, or drinks if it's there.
 part proofs/sliding
 
-import ./grid { Cell, Distances, cell_count, is_beside, is_inside, is_slantwise }
+import ./grid { Cell, Direction, Distances, cell_count, is_beside, is_inside, is_slantwise }
 import ./mixture { Mixture, is_open, oil_in, same_obstacles, same_walls }
 import ./species { Species }
 
@@ -139,11 +139,23 @@ pub proof fn a_way_gives_a_step(mixture: Mixture, species: Species, from: Cell, 
   }
 }
 
+// The yolk that's drunk by the creatures beside you, other than those in the `spared` cells.
+pub spec fn thirst_beside(you: Cell, mixture: Mixture, spared: [Cell]) -> Int {
+  Direction.all.sum(direction => thirst_toward(direction, you, mixture, spared))
+}
+
+spec fn thirst_toward(direction: Direction, you: Cell, mixture: Mixture, spared: [Cell]) -> Int {
+  cell = grid.neighbor(you, direction) else return 0
+  :drop(drop) = mixture.tiles[cell] else return 0
+  if spared.has(cell) { 0 } else if drop.species is :tippler { 2 } else { 1 }
+}
+
 // The creatures in the `resting` cells neither step nor drink.
 pub fn advance(edit mixture: Mixture, you: Cell, spoon: Cell, resting: [Cell] = []) -> Advance {
   claim mixture.poured == old mixture.poured and same_walls(mixture, old mixture)
   claim same_obstacles(mixture, old mixture)
   claim has_stepped(old mixture, mixture, you, resting)
+  claim result.drunk == thirst_beside(you, old mixture, resting)
 
   steps = steps_to(you, mixture)
   var advance = Advance {}
@@ -168,6 +180,7 @@ pub fn advance(edit mixture: Mixture, you: Cell, spoon: Cell, resting: [Cell] = 
 
   for done, from in order {
     invariant mixture.poured == old mixture.poured and same_obstacles(mixture, old mixture)
+    invariant advance.drunk == thirst_beside(you, old mixture, resting + order[done..])
     invariant every at in done..order.size {
       mixture.tiles[order[at]] == (old mixture).tiles[order[at]]
     }
@@ -184,6 +197,7 @@ pub fn advance(edit mixture: Mixture, you: Cell, spoon: Cell, resting: [Cell] = 
       oil_in(mixture.tiles[cell]) == oil_sent_to(cell, went, old mixture)
     }
 
+    prove (steps[from] == 1) == is_beside(you, from)
     if resting.has(from) { continue }
     drop = mixture.drop_at(from) else panic("a creature stays put until its own turn")
     if steps[from] == 1 {
