@@ -54,9 +54,13 @@ pub type Game {
   served: Size = 0,
   next_announcement: Int = 0,  // a turn
 }
+  // The spoon's cell holds the spoon, and so never any oil, and no other cell does.
+  claim every cell: Cell { (@mixture.tiles[cell] is :spoon) == (cell == @spoon) }
 
 pub fn Game.new(jug: Jug) -> Game {
   claim result.mixture.poured == 0 and result.hold == 0
+  claim result.lemon == 2 and result.yolk == 40
+  claim every cell: Cell { result.mixture.tiles[cell] is :wet | :spoon }
 
   spoon = jug.spoon()
   var game = Game { mixture: Mixture.new(spoon), you: grid.center, spoon, jug }
@@ -143,6 +147,8 @@ fn Game.act(edit self, action: Action, edit events: List<Event>) {
 }
 
 fn Game.move_oil(edit self, action: Action, edit events: List<Event>) {
+  claim same_obstacles(@mixture, old @mixture)
+
   // The squeeze's own turn is still too, but isn't one of the hold's moves.
   if action is :squeeze { return }
   if @hold > 0 {
@@ -196,6 +202,9 @@ fn Game.announce(edit self) {
 }
 
 fn Game.land_pour(edit self, edit events: List<Event>) {
+  claim has_landed(old @announced, old @mixture, @mixture)
+    and same_obstacles(@mixture, old @mixture)
+
   pour = @announced.take() else return
   is_merge = @mixture.tiles[pour.cell] is :drop(_)
   @mixture.pour(pour.cell, pour.drop)
@@ -267,6 +276,17 @@ pub fn Game.play(edit self, move: Move) -> List<Event> {
     }
   }
 
+  // Each squeeze uses up a wedge, and nothing gives one back.
+  claim if succeeds {
+    @lemon == old @lemon - (if move is :squeeze { 1 } else { 0 })
+  }
+
+  // A cell that you squeeze in is sour for good, and so never has oil in it. No other cell is sour.
+  claim every cell: Cell {
+    (@mixture.tiles[cell] is :sour)
+      == ((old @mixture).tiles[cell] is :sour or (succeeds and move is :squeeze and cell == @you))
+  }
+
   // A squeeze starts a hold of three moves, and each move that keeps you in the bowl uses up one.
   claim if succeeds and @you != @spoon {
     @hold == if move is :squeeze { 3 } else { max(old @hold - 1, 0) }
@@ -300,6 +320,8 @@ pub fn Game.play(edit self, move: Move) -> List<Event> {
     @land_pour(edit events)
     prove has_landed(old @announced, slid, @mixture)
   }
+
+  prove same_obstacles(@mixture, acted)
 
   prove if move is :squeeze or old @hold > 0 { is_still(old self, action, self) }
 

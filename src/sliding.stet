@@ -119,6 +119,7 @@ spec fn oil_sent_to(cell: Cell, went: Destinations, before: Mixture) -> Int {
 // Each creature has taken one step if it could, and never two: every cell has just the oil that was
 // due there.
 pub spec fn has_stepped(before: Mixture, after: Mixture, you: Cell, resting: [Cell]) -> Bool {
+  opaque
   any steps: Distances {
     any went: Destinations {
       are_steps_to(you, before, steps)
