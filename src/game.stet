@@ -4,7 +4,8 @@ part rules
 import ./grid { Cell, Direction, Distances, cell_count, is_beside, is_inside }
 import ./jug { Jug }
 import ./mixture {
-  Drop, Mixture, are_halves, has_arrived, largest_small, oil_in, same_except, same_obstacles,
+  Drop, Mixture, are_halves, has_arrived, is_open, largest_small, oil_in, same_except,
+  same_obstacles,
 }
 import ./sliding
 
@@ -60,6 +61,7 @@ pub type Game {
 pub fn Game.new(jug: Jug) -> Game {
   claim result.mixture.poured == 0 and result.hold == 0
   claim result.lemon == 2 and result.yolk == 40
+  claim result.ending is none and is_playable(result)
   claim every cell: Cell { result.mixture.tiles[cell] is :wet | :spoon }
 
   spoon = jug.spoon()
@@ -68,7 +70,11 @@ pub fn Game.new(jug: Jug) -> Game {
   game
 }
 
-pub fn Game.is_set(self) -> Bool { @mixture.set_oil() >= oil_to_set }
+pub fn Game.is_set(self) -> Bool {
+  claim result == has_set(@mixture)
+
+  @mixture.set_oil() >= oil_to_set
+}
 
 // Each coat takes one yolk, and you need one left over to be anything at all.
 pub fn Game.has_yolk_to_set(self) -> Bool {
@@ -78,6 +84,8 @@ pub fn Game.has_yolk_to_set(self) -> Bool {
 // Returns the length of the wet thread from each cell to the spoon. Creatures don't block it, since
 // they may yet move.
 pub fn Game.steps_to_spoon(self) -> Distances {
+  claim are_steps_to_spoon(@spoon, @mixture, result)
+
   grid.distances(@spoon, cell => @mixture.tiles[cell] is not :wall(_))
 }
 
@@ -180,6 +188,9 @@ table landing_rank(reaches_you: Bool, is_near_oil: Bool, has_oil: Bool) -> Int {
 
 // Of the best cells that are clear of you, returns the nearest to `aim`.
 fn Game.landing_cell(self, aim: Cell) -> Cell {
+  claim is_clear_to_pour(self, result)
+
+  proof grid.cells_fill_the_bowl()
   steps = sliding.steps_to(@you, @mixture)
   drops = @mixture.drop_cells()
   clear = grid.cells.filter(
@@ -213,6 +224,8 @@ fn Game.land_pour(edit self, edit events: List<Event>) {
 }
 
 fn Game.judge(self) -> Ending? {
+  claim is_ending_of(@mixture, @you, @spoon, @yolk, result)
+
   if @mixture.tiles.any(tile => tile is :drop(drop) and drop.size > size_limit) { return :broke }
   if @yolk == 0 { return :spent }
   if @you == @spoon { return :escaped }
@@ -275,6 +288,21 @@ pub fn Game.play(edit self, move: Move) -> List<Event> {
       @mixture.tiles[cell] is :drop(drop) and drop.size > size_limit
     }
   }
+
+  // The game ends just when it should, and in the right way.
+  claim if succeeds { is_ending_of(@mixture, @you, @spoon, @yolk, @ending) }
+
+  // A new game is playable, and stays so until it ends. The two claims after this rely on that.
+  claim if is_playable(old self) { is_playable(self) }
+
+  // You escape exactly when you step onto the spoon, and the sauce is then set.
+  claim if succeeds and is_playable(old self) {
+    (@ending is some(:escaped)) == aims_at(old self, move, @spoon)
+      and if @ending is some(:escaped) { has_set(@mixture) }
+  }
+
+  // Oil never slides, spills or lands on you.
+  claim if succeeds and is_playable(old self) { @mixture.tiles[@you] is not :drop(_) | :wall(_) }
 
   // Each squeeze uses up a wedge, and nothing gives one back.
   claim if succeeds {

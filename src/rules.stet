@@ -109,6 +109,42 @@ spec fn yolk_taken(before: Game, action: Action, you: Cell) -> Int {
     }
 }
 
+spec fn is_overgrown(mixture: Mixture) -> Bool {
+  any cell: Cell { mixture.tiles[cell] is :drop(drop) and drop.size > 9 }
+}
+
+// Only walls cut a thread to the spoon.
+spec fn are_steps_to_spoon(spoon: Cell, mixture: Mixture, steps: Distances) -> Bool {
+  opaque
+  grid.are_fewest_steps(steps, spoon, cell => mixture.tiles[cell] is not :wall(_))
+}
+
+// If several endings come at once, the first of these counts.
+spec fn is_ending_of(mixture: Mixture, you: Cell, spoon: Cell, yolk: Int, ending: Ending?) -> Bool {
+  if is_overgrown(mixture) { return ending is some(:broke) }
+  if yolk == 0 { return ending is some(:spent) }
+  if you == spoon { return ending is some(:escaped) }
+  any steps: Distances {
+    are_steps_to_spoon(spoon, mixture, steps)
+      and if steps[you] == grid.unreachable { ending is some(:sealed) } else { ending is none }
+  }
+}
+
+spec fn is_clear_to_pour(game: Game, cell: Cell) -> Bool {
+  is_inside(cell) and is_open(game.mixture.tiles[cell]) and grid.steps_apart(cell, game.you) >= 3
+}
+
+// What's true between the turns of a game that hasn't ended. It isn't a claim on Game, since it's
+// false partway through a turn.
+spec fn is_playable(game: Game) -> Bool {
+  if game.ending is none {
+    game.yolk > 0
+      and not is_overgrown(game.mixture)
+      and game.mixture.tiles[game.you] is :wet | :sour
+      and if game.announced is some(pour) { is_clear_to_pour(game, pour.cell) }
+  }
+}
+
 // The oil did nothing of its own in a turn. Only a coat took yolk, a cut's halves stayed apart, and
 // every other cell has just the oil that it had, and any that was poured on it.
 spec fn is_still(before: Game, action: Action, after: Game) -> Bool {

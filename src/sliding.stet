@@ -156,6 +156,10 @@ pub fn advance(edit mixture: Mixture, you: Cell, spoon: Cell, resting: [Cell] = 
   claim mixture.poured == old mixture.poured and same_walls(mixture, old mixture)
   claim same_obstacles(mixture, old mixture)
   claim has_stepped(old mixture, mixture, you, resting)
+  claim if (old mixture).tiles[you] is not :drop(_) {
+    mixture.tiles[you] == (old mixture).tiles[you]
+  }
+
   claim result.drunk == thirst_beside(you, old mixture, resting)
 
   steps = steps_to(you, mixture)
@@ -181,6 +185,10 @@ pub fn advance(edit mixture: Mixture, you: Cell, spoon: Cell, resting: [Cell] = 
 
   for done, from in order {
     invariant mixture.poured == old mixture.poured and same_obstacles(mixture, old mixture)
+    invariant if (old mixture).tiles[you] is not :drop(_) {
+      mixture.tiles[you] == (old mixture).tiles[you]
+    }
+
     invariant advance.drunk == thirst_beside(you, old mixture, resting + order[done..])
     invariant every at in done..order.size {
       mixture.tiles[order[at]] == (old mixture).tiles[order[at]]
