@@ -361,6 +361,8 @@ pub fn Game.play(edit self, move: Move) -> List<Event> {
 
 // Returns the game as it would be after a move, or none if the move would be refused.
 pub fn Game.after(self, move: Move) -> Game? {
+  claim (result is none) == is_refused(self, move)
+
   var next = self
   _ = next.play(move) catch _ { return none }
   next

@@ -68,12 +68,41 @@ pub fn Session.new(bowl: Bowl) -> Session {
   Session { game: Game.new(bowl.jug), solution: bowl.solution, plan: bowl.solution }
 }
 
+// The lines announce the pour that's coming, if there is one.
+spec fn announces(lines: [Text], game: Game) -> Bool {
+  if game.ending is none and game.announced is some(pour) { lines.has(prose.announcement(pour)) }
+}
+
+// No oil has come into the bowl since `shown`, other than the pour that was announced then. That
+// one lands on the very next turn, so no other of its size can pass for it.
+spec fn has_only_pour_of(shown: Game, game: Game) -> Bool {
+  added = game.mixture.poured - shown.mixture.poured
+  added == 0 or (shown.announced is some(pour) and added == pour.drop.size)
+}
+
 pub fn Session.greeting(edit self) -> List<Text> {
+  claim @game == old @game and announces(result, @game)
+
   title: List<Text> = ["THE THICKENING", ""]
   title + prose.wrapped(prose.opening) + [""] + prose.rules() + commands + @screen([])
 }
 
 pub fn Session.respond(edit self, line: Str) -> List<Text> {
+  // Every answer that changes the game announces the next pour.
+  claim @game == old @game or announces(result, @game)
+
+  // However many moves are on the line, only the pour that was announced before it can land.
+  claim parse(line) is some(:again) or has_only_pour_of(old @game, @game)
+  claim if parse(line) is some(:again) { @game.mixture.poured == 0 }
+
+  // A line's first move is played if it can be, and only that one can cost anything or lose.
+  claim if parse(line) is some(:moves([move, ..])) and (old @game).after(move) is some(first) {
+    is_at_no_cost(first, @game)
+  }
+
+  // A slip, or any word but a move or `again`, costs nothing.
+  claim if parse(line) is not some(:moves(_) | :again) { @game == old @game }
+
   command =
     parse(line) else return ["The bowl doesn't know that word. Try w, a, s, d, ., l or help."]
   match command {
@@ -94,9 +123,35 @@ pub fn Session.respond(edit self, line: Str) -> List<Text> {
   }
 }
 
+// Between the two games, nothing was poured, no yolk or lemon went, and the game wasn't lost.
+spec fn is_at_no_cost(first: Game, last: Game) -> Bool {
+  last.turn >= first.turn
+    and last.mixture.poured == first.mixture.poured
+    and last.yolk == first.yolk
+    and last.lemon == first.lemon
+    and (last.ending == first.ending or last.ending is some(:escaped))
+}
+
 fn Session.play(edit self, moves: [Move]) -> List<Text> {
+  claim @game == old @game or announces(result, @game)
+  claim has_only_pour_of(old @game, @game)
+  claim if moves.first() is some(move) and (old @game).after(move) is some(first) {
+    is_at_no_cost(first, @game)
+  }
+
   var story = List<Text>()
   for index, move in moves {
+    invariant if index == 0 {
+      @game == old @game
+    } else {
+      @game.turn > old @game.turn and @game.ending is none
+    }
+
+    invariant has_only_pour_of(old @game, @game)
+    invariant if index > 0 {
+      (old @game).after(moves[0]) is some(first) and is_at_no_cost(first, @game)
+    }
+
     if index > 0 and needs_a_look(@game, move) {
       story.push("You pause, after {index} of {moves.size} moves.")
       break
@@ -138,6 +193,8 @@ fn Session.hint(edit self) -> Text {
 }
 
 fn Session.screen(edit self, story: [Text]) -> List<Text> {
+  claim @game == old @game and announces(result, @game)
+
   var lines: List<Text> = [""]
   lines.append(view.bowl(@game))
   if not story.is_empty() { lines.append(prose.wrapped(story.join(" "))) }

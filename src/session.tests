@@ -41,6 +41,60 @@ test "a line of moves never runs past an announcement, or costs anything unseen"
   }
 }
 
+// The claims stop at the announcement's sentence. This reads the sentence, and the map's mark.
+test "whatever a line pours was shown, in words and on the map, before it was typed" (
+  seed: u8,
+  lines: List<List<Key>>,
+) {
+  var session = first_draft(seed)
+  var screen = session.respond("look")
+  for keys in lines + List.filled(10, List.filled(8, Key.wait)) {
+    before = session.game
+    reply = session.respond(keys.map(key => "{key.letter}").join(""))
+    added = session.game.mixture.poured - before.mixture.poured
+    if added > 0 {
+      pour = before.announced else panic("oil came unannounced")
+      words = "overhead: {pour.drop.species.letter}{added} will land"
+      expect screen.any(line => line.lower_ascii().contains(words))
+
+      mark = screen[grid.row(pour.cell) + 2][3 * grid.column(pour.cell) + 1..][..3]
+      expect mark
+        == if before.mixture.drop_at(pour.cell) is some(drop) {
+          "!{view.label(drop)}"
+        } else {
+          "!{added}!"
+        }
+    }
+
+    if session.game != before { screen = reply }
+  }
+}
+
+test "a line of moves stops short of breaking the sauce, which a move of its own can do" {
+  var session = opened_with(2, "dasssddwda.ddwwwwsaa.")
+  expect session.respond("d.").has("You pause, after 1 of 2 moves.")
+  expect session.game.ending is none and session.game.announced is none
+  expect session.respond(".").join(" ").contains("grown to 11")
+}
+
+test "a coat that seals you in is warned of, and then told" {
+  var session = opened_with(1, "wddwdw.ds.")
+  expect session.prompt() == "[a] coat b3 (SEALS you in)  [.] wait  [l] lemon"
+
+  screen = session.respond("a").join(" ")
+  expect screen.contains("spoon    cut off") and screen.contains("You are SEALED IN.")
+}
+
+test "the spoon before the sauce is set, and a cut with no room, say why they're refused" {
+  (seed, keys, key, why) = each(
+    (2, "wwaawa", "a", "The sauce has to set first"),
+    (1, "sddsa..sddww.awdaa", "w", "no wet cell beside it"),
+  )
+  var session = opened_with(u64(seed), keys)
+  before = session.game
+  expect session.respond(key)[0].contains(why) and session.game == before
+}
+
 test "a line that's cut short says so" {
   expect answer([], "........").contains("You pause, after 3 of 8 moves.")
 }
