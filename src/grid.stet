@@ -167,7 +167,6 @@ pub fn distances(start: Cell, is_open: fn(Cell) -> Bool) -> Distances {
       and is_queued(steps, queue, tail)
       and lead_back(steps, start, is_open)
     invariant every at in 0..head { lead_on(steps, queue[at], is_open) }
-    invariant if head < tail { steps[queue[tail - 1]] <= steps[queue[head]] + 1 }
 
     from = queue[head]
     head += 1

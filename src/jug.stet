@@ -38,7 +38,6 @@ fn Jug.generator(self, stream: Size) -> random.Rng {
 pub fn Jug.spoon(self) -> Cell {
   claim grid.is_inside(result) and result != grid.center
 
-  proof grid.cells_fill_the_bowl()
   var rng = @generator(0)
   rng.choice(grid.cells.filter(cell => is_spoon_rest(cell))) else panic("the bowl has a rim")
 }

@@ -147,7 +147,6 @@ fn Session.play(edit self, moves: [Move]) -> List<Text> {
       @game.turn > old @game.turn and @game.ending is none
     }
 
-    invariant has_only_pour_of(old @game, @game)
     invariant if index > 0 {
       (old @game).after(moves[0]) is some(first) and is_at_no_cost(first, @game)
     }

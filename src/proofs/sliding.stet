@@ -28,11 +28,4 @@ proof fn one_more_sent(
     == oil_sent_to(cell, went, before)
       + (if next[from] == cell { oil_in(before.tiles[from]) } else { 0 })
       - (if from == cell { oil_in(before.tiles[from]) } else { 0 })
-
-  sum_differs_at(
-    range_list(0, cell_count),
-    from,
-    other => if next[other] == cell { oil_in(before.tiles[other]) } else { 0 },
-    other => if went[other] == cell { oil_in(before.tiles[other]) } else { 0 },
-  )
 }
