@@ -129,6 +129,7 @@ fn Game.lose_yolk(edit self, amount: Size) { @yolk -= min(amount, @yolk) }
 
 fn Game.act(edit self, action: Action, edit events: List<Event>) {
   claim has_acted(old self, action, @mixture)
+  claim @hold == if action is :squeeze { 3 } else { old @hold }
 
   match action {
     :step(cell) => @you = cell
@@ -156,6 +157,10 @@ fn Game.act(edit self, action: Action, edit events: List<Event>) {
 
 fn Game.move_oil(edit self, action: Action, edit events: List<Event>) {
   claim same_obstacles(@mixture, old @mixture)
+  claim if action is :squeeze or old @hold > 0 { identical(@mixture, old @mixture) }
+  claim if action is not :escape {
+    has_oil_moved(old self, action, @you, old @mixture, @mixture)
+  }
 
   // The squeeze's own turn is still too, but isn't one of the hold's moves.
   if action is :squeeze { return }
@@ -328,6 +333,7 @@ pub fn Game.play(edit self, move: Move) -> List<Event> {
   action = @action_for(move)
   var events = List<Event>()
   prove (old self).action_for(move) == action
+  prove (move is :squeeze) == (action is :squeeze)
   @act(action, edit events)
 
   // A held turn is still because your own move shifts oil only by a cut, and the oil's is skipped.
