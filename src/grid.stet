@@ -104,6 +104,9 @@ pub fn corners(cell: Cell) -> List<Cell> {
 
 // Returns the steps between two cells of an empty bowl.
 pub fn steps_apart(a: Cell, b: Cell) -> Int {
+  claim result == (a % 15 - b % 15).abs() + (a / 15 - b / 15).abs()
+  claim (result == 1) == is_beside(a, b)
+
   (column(a) - column(b)).abs() + (row(a) - row(b)).abs()
 }
 
