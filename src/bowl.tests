@@ -24,15 +24,28 @@ test "the check refuses moves that stop short, go on too long or suit another bo
   expect not is_won_by(Jug { seed: 2 }, moves)
 }
 
-const well_trodden = deal(1)
+table move_for(key: Char) -> Move {
+  'w'  => :go(:up)
+  'a'  => :go(:left)
+  's'  => :go(:down)
+  'd'  => :go(:right)
+  else => :wait
+}
+
+// Bowl 1 and a way to win it. They're written out, since dealing is too slow to do in a constant.
+const well_trodden = Jug { seed: 1 }
+const well_trodden_keys = "s.dadd.dwdawwa.ad.d.aaswaaaasass.wwdddaasawass.sdssdw.aa.swwaas.dw..ddwwddwssdssdd.waasadsaawwwa.wwass.dssaasaaawadasaaaawwaw"
+const well_trodden_moves = well_trodden_keys.char_list().map(key => move_for(key))
+
+test "moves that once won a bowl still do" { expect is_won_by(well_trodden, well_trodden_moves) }
 
 // Random play from the start dies early, so this leaves the solution partway, among many walls.
 test "straying from the solution never crashes the game, or puts you in oil" (
   followed: u8,
   strays: List<Move>,
 ) {
-  var game = Game.new(well_trodden.jug)
-  for move in well_trodden.solution.first_items(followed) + strays + List.filled(400, Move.wait) {
+  var game = Game.new(well_trodden)
+  for move in well_trodden_moves.first_items(followed) + strays + List.filled(400, Move.wait) {
     _ = game.play(move) catch _ { continue }
     expect game.mixture.tiles[game.you] is :wet | :sour | :spoon
   }
