@@ -5,15 +5,21 @@ None.
 
 ## Rules that must always hold
 1. Oil is never lost. All that was poured is in a creature or in a wall.
-2. My yolk only dwindles.
+2. My yolk only dwindles, and only by a coat or by a creature beside me drinking.
 3. A creature that I coat is a wall forever, and there are no other walls.
 4. The sauce breaks when one creature grows past the size that I'm shown, and at no other time.
-5. Every pour is announced a turn ahead, and lands just as it was announced.
+5. Every pour is announced a turn ahead, and lands just as it was announced. I'm shown that before I
+   type the line on which it lands.
 6. Every seeded bowl can be set and escaped from its first turn, though I can still spoil it. A seed
    always gives the same bowl.
-7. Oil takes at most one step for each of mine, toward me, and a typing slip costs me nothing.
+7. Oil takes at most one step for each of mine, toward me, and takes it if it's awake and has one.
+   A typing slip costs me nothing.
 8. On the turn of a squeeze and for my next three moves, no oil slides or drinks, whenever it was
    poured.
+9. The spoon takes me only once the sauce is set. I'm spent only with no yolk, and sealed in only
+   when walls cut every way to the spoon.
+10. A cut makes halves.
+11. I have two wedges of lemon, and oil never enters a sour cell or the spoon's.
 
 ## Other rules that a player would notice
 - A turn goes: your move, the oil's moves (nearest first), the pour, and then the ending, if any.
@@ -29,7 +35,8 @@ None.
   the sauce.
 - Between equally good steps, oil takes the one most directly toward you, and then the first of up,
   left, down and right.
-- Oil with no way to reach you stays still. Oil never enters the spoon's cell.
+- Oil with no way to reach you stays still. A way is measured in straight steps, for a Glint too, so
+  a penned Glint slips out between two corners only if it's already at that gap.
 - The spoon refuses you until the sauce is set. Oil doesn't move or land on the turn that you leave.
 - Creatures don't count as cutting your thread to the spoon. Only walls do.
 - Coating with your last yolk loses. You're told once too little is left to set the sauce.

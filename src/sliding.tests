@@ -59,6 +59,14 @@ test "a glint steps slantwise, even between walls, but never onto you" {
   expect after(1, "@ . / . g2") == "@ g2 / . ."
 }
 
+test "a penned glint slips out only from the cell that touches the gap" {
+  expect after(1, "@ . . . . / . . # # . / . # g2 . # / . . # # .")
+    == "@ . . . . / . g2 # # . / . # . . # / . . # # ."
+
+  far_from_gap = "@ . # # # / . . # # # / . # . g2 # / . . # # #"
+  expect after(3, far_from_gap) == far_from_gap
+}
+
 test "an usher takes the way that's nearer the spoon, which is to the left" {
   expect after(1, "@ . / . . / . 2") == "@ . / . 2 / . ."
   expect after(1, "@ . / . . / . u2") == "@ . / . . / u2 ."
