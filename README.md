@@ -47,23 +47,56 @@ beside you drinks your yolk.
 The last line of each turn lists your moves, and warns of any that would lose at once.
 
 ## What's proved
+These hold for every turn and every line that the program finishes. That it never crashes partway is
+only tested. The rules of a turn are written out in src/rules.stet.
+
+**Oil**
 - Oil is never lost: the creatures and the walls always add up to all that was poured.
-- No move adds yolk, and a move that's refused changes nothing.
-- A wall never changes. A new one was a small creature beside you, and took yolk if you had any.
+- A turn is your move, then the oil's, then the pour, and nothing else changes the bowl.
+- Unless lemon holds it, each creature takes one step a turn if it has one, and never two. A cut's
+  halves rest for that turn. A step is to a touching cell that's nearer to you by the shortest walk,
+  and is never onto you. Only a Glint's is slantwise.
+- A creature that has a walk to you and isn't yet beside you always has a step, unless it's a Mope.
+  Which of several steps a species prefers is only tested.
 - A cut makes two halves of the same species, which differ by one at most. The smaller stays put.
-- A turn ends with the sauce broken exactly when a creature is larger than 9.
-- The only oil that a turn adds is the pour that was announced before it. Unless you reach the spoon
-  on that turn, it does land, in the announced cell.
+  Which wet cell beside it the other takes is only tested.
+- A wall never changes. A new one was a small creature beside you, and took yolk if you had any.
+
+**You**
+- A move is refused exactly when the rules don't allow it, and then changes nothing.
+- You start with 40 yolk, and no move adds any. A turn takes 1 for a coat, and 1 for each creature
+  that was already beside the cell you end in, or 2 for a Tippler. It takes no other. A creature
+  doesn't drink if you've just struck it, or if lemon holds it, or on the turn that you leave.
+- You start with two wedges. Each squeeze uses one, and sours your cell for good. Oil is never in a
+  sour cell, the spoon's or yours.
 - On the turn of a squeeze and for your next three moves, no oil slides or drinks, whenever it was
-  poured. A pour still lands, and adds to any creature in its cell.
-- The step that's chosen for a creature is to a touching cell, never yours, and only a Glint's is
-  slantwise. It's nearer to you by the measured walk, and the measuring finds the shortest.
+  poured, and then it wakes. A pour still lands, and adds to any creature in its cell.
+
+**Endings**
+- A turn ends with the sauce broken exactly when a creature is larger than 9. Otherwise you're spent
+  exactly when you have no yolk, and failing that, sealed in exactly when walls cut every way to the
+  spoon.
+- You escape exactly when you step onto the spoon, which you can do just when 60 oil is in walls.
+
+**Pours, and lines of moves**
+- The only oil that a turn adds is the pour that was announced before it. Unless you reach the spoon
+  on that turn, it does land, with the announced cell, size and species, and merges with any
+  creature there.
+- While the game goes on, the greeting and every answer that changes the game have the sentence that
+  announces the coming pour. However many moves are on your next line, no other pour can land. That
+  the sentence and the map's `!` are right, and are printed before the line is read, is only tested.
+- Only a line's first move can cost yolk or lemon, or lose. A line that isn't read as moves or as
+  `again` leaves the game as it was. Reading the line is only tested.
 
 **Checked on every run:** that the bowl can be set and escaped. Before a bowl is served, a search
 finds winning moves, which use no lemon, and they're replayed by the real rules. It's proved that no
 bowl skips that check. A seed has 40 drafts, of which about half pass. If none did, it would get one
 fixed bowl, which a test shows can be won.
 
-**Only tested:** everything else. That includes which moves are allowed, how each species finds its
-way, that a creature moves only once a turn, that oil wakes after lemon and keeps off sour cells,
-the other endings, hints, and that the screen shows the game and its announcements truly.
+**A seed's bowl:** the compiler checks that dealing uses nothing but the seed. That a later version
+deals the same bowls is only tested, against recorded ones: the pours of 124 games in
+test/known_bowls.txt, and whole games, drafts and servings in the .tests files. If one of those fails
+after a change to the pours, the oil's steps or the search, players' seeds have changed.
+
+**Only tested:** everything else. That includes when and where pours are aimed, hints, the warnings,
+and that the screen shows the game truly.

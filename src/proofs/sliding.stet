@@ -3,6 +3,7 @@ part of sliding
 
 import arrays
 
+// No oil has moved yet.
 const in_place: Destinations = arrays.filled_by(cell => cell)
 
 proof fn none_sent_at_first(cell: Cell, before: Mixture) {
