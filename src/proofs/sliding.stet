@@ -1,10 +1,14 @@
 // How the sums in the claims on `advance` change as each creature moves.
 part of sliding
 
-import arrays
+fn each_cell_itself() -> Destinations {
+  var went: Destinations = [0; cell_count]
+  for cell in 0..cell_count { went[cell] = cell }
+  went
+}
 
 // No oil has moved yet.
-const in_place: Destinations = arrays.filled_by(cell => cell)
+const in_place: Destinations = each_cell_itself()
 
 proof fn none_sent_at_first(cell: Cell, before: Mixture) {
   claim oil_sent_to(cell, in_place, before) == oil_in(before.tiles[cell])
