@@ -1,5 +1,7 @@
 // The shape of the bowl: its cells, which of them touch, and how far apart they are.
 
+import hint
+
 pub const width = 15
 pub const height = 7
 pub const cell_count = width * height
@@ -162,6 +164,8 @@ spec fn is_queued(steps: Distances, queue: [Cell; cell_count], tail: Int) -> Boo
 pub fn distances(start: Cell, is_open: fn(Cell) -> Bool) -> Distances {
   claim are_fewest_steps(result, start, is_open)
 
+  // Dealing spends most of its time here, and took 15% longer when this was inlined in its callers.
+  hint.no_inline()
   var steps = [unreachable; cell_count]
   var queue: [Cell; cell_count] = [start; cell_count], head = 0, tail = 1
   steps[start] = 0
