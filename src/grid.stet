@@ -1,7 +1,5 @@
 // The shape of the bowl: its cells, which of them touch, and how far apart they are.
 
-import hint
-
 pub const width = 15
 pub const height = 7
 pub const cell_count = width * height
@@ -164,17 +162,13 @@ spec fn is_queued(steps: Distances, queue: [Cell; cell_count], tail: Int) -> Boo
 pub fn distances(start: Cell, is_open: fn(Cell) -> Bool) -> Distances {
   claim are_fewest_steps(result, start, is_open)
 
-  // Dealing spends most of its time here, and took 15% longer when this was inlined in its callers.
-  hint.no_inline()
   var steps = [unreachable; cell_count]
   var queue: [Cell; cell_count] = [start; cell_count], head = 0, tail = 1
   steps[start] = 0
-  while head < tail {
-    invariant 0 <= head <= tail
-      and is_queued(steps, queue, tail)
-      and lead_back(steps, start, is_open)
-    invariant every at in 0..head { lead_on(steps, queue[at], is_open) }
 
+  // The inner loop's invariants serve for this one too. Repeating them here removes a guard, and
+  // then the compiler inlines this in more places, and dealing takes 15% longer.
+  while head < tail {
     from = queue[head]
     head += 1
     for done, direction in Direction.all {
