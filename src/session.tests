@@ -85,6 +85,15 @@ test "a coat that seals you in is warned of, and then told" {
   expect screen.contains("spoon    cut off") and screen.contains("You are SEALED IN.")
 }
 
+test "a pour that you escape from isn't marked on the last map" {
+  keys = "aa.sa.daddwwadd.wwawaadadawsd...wwwss.sasasawadawwsw.daaa.aawwawaassaaaawwaawwdaww"
+  var session = opened_with(943, keys)
+  expect session.respond("look").join(" ").contains("!5!")
+
+  screen = session.respond("s").join(" ")
+  expect screen.contains("ESCAPED") and not screen.has('!')
+}
+
 test "the spoon before the sauce is set, and a cut with no room, say why they're refused" {
   (seed, keys, key, why) = each(
     (2, "wwaawa", "a", "The sauce has to set first"),
