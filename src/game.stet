@@ -287,6 +287,9 @@ pub fn Game.play(edit self, move: Move) -> List<Event> {
   claim @mixture.poured == old @mixture.poured
     or (old @announced is some(pour) and @mixture.poured == old @mixture.poured + pour.drop.size)
 
+  // However the game ends, no pour is left announced, since it could never land.
+  claim if succeeds and @ending is not none { @announced is none }
+
   // The sauce breaks exactly when a creature is past the limit.
   claim if succeeds {
     (@ending is some(:broke)) == any cell in 0..cell_count {

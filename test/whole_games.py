@@ -79,6 +79,7 @@ def play(seed, choose):
         while screen.keys:
             before, screen = screen, Screen(say(choose(screen, say)))
             where = f"bowl {seed}:\n{before.text}{screen.text}"
+            assert len(screen.marks) == (screen.announced > 0), where
             if "ESCAPED" not in screen.text:
                 poured += before.announced
                 assert len(before.marks) == (before.announced > 0), where
