@@ -349,7 +349,9 @@ pub fn Game.play(edit self, move: Move) -> List<Event> {
   }
 
   spec acted = @mixture
-  if action is not :escape {
+  if action is :escape {
+    @announced = none
+  } else {
     @move_oil(action, edit events)
     prove if move is :squeeze or old @hold > 0 { identical(@mixture, acted) }
     spec slid = @mixture
