@@ -94,6 +94,14 @@ test "a pour that you escape from isn't marked on the last map" {
   expect screen.contains("ESCAPED") and not screen.has('!')
 }
 
+test "the oil isn't said to drink more yolk than you had" {
+  var session = opened_with(11, "s.sdswwwawsl.sla.daasw.dw.s.aad..ss.d.dssd")
+  expect session.game.yolk == 1
+
+  screen = session.respond(".").join(" ")
+  expect screen.contains("The oil drinks 1 of your yolk.") and screen.contains("SPENT")
+}
+
 test "the spoon before the sauce is set, and a cut with no room, say why they're refused" {
   (seed, keys, key, why) = each(
     (2, "wwaawa", "a", "The sauce has to set first"),
