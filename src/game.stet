@@ -130,6 +130,9 @@ fn Game.lose_yolk(edit self, amount: Size) { @yolk -= min(amount, @yolk) }
 fn Game.act(edit self, action: Action, edit events: List<Event>) {
   claim has_acted(old self, action, @mixture)
   claim @hold == if action is :squeeze { 3 } else { old @hold }
+  claim if old @yolk > 0 {
+    @yolk + yolk_reported(events) == old @yolk + yolk_reported(old events)
+  }
 
   match action {
     :step(cell) => @you = cell
@@ -161,6 +164,8 @@ fn Game.move_oil(edit self, action: Action, edit events: List<Event>) {
   claim if action is not :escape {
     has_oil_moved(old self, action, @you, old @mixture, @mixture)
   }
+
+  claim @yolk + yolk_reported(events) == old @yolk + yolk_reported(old events)
 
   // The squeeze's own turn is still too, but isn't one of the hold's moves.
   if action is :squeeze { return }
@@ -220,6 +225,7 @@ fn Game.announce(edit self) {
 fn Game.land_pour(edit self, edit events: List<Event>) {
   claim has_landed(old @announced, old @mixture, @mixture)
     and same_obstacles(@mixture, old @mixture)
+  claim yolk_reported(events) == yolk_reported(old events)
 
   pour = @announced.take() else return
   is_merge = @mixture.tiles[pour.cell] is :drop(_)
@@ -256,6 +262,9 @@ pub fn Game.play(edit self, move: Move) -> List<Event> {
   claim if succeeds {
     @yolk == max(old @yolk - yolk_taken(old self, (old self).action_for(move), @you), 0)
   }
+
+  // A turn reports just the yolk that it took.
+  claim if succeeds and old @yolk > 0 { yolk_reported(result) == old @yolk - @yolk }
 
   // A wall is forever.
   claim every cell in 0..cell_count {

@@ -109,6 +109,17 @@ spec fn yolk_taken(before: Game, action: Action, you: Cell) -> Int {
     }
 }
 
+// The yolk that the events tell you that you've lost.
+spec fn yolk_reported(events: [Event]) -> Int {
+  events.sum(event => if event is :drunk(yolk) {
+    yolk
+  } else if event is :coated(_) {
+    1
+  } else {
+    0
+  })
+}
+
 spec fn is_overgrown(mixture: Mixture) -> Bool {
   any cell: Cell { mixture.tiles[cell] is :drop(drop) and drop.size > 9 }
 }
