@@ -124,12 +124,20 @@ pub fn Game.drop_in(self, cell: Cell) -> Drop {
   @mixture.drop_at(cell) else panic("no creature there")
 }
 
-// You can lose only the yolk that you have.
-fn Game.lose_yolk(edit self, amount: Size) { @yolk -= min(amount, @yolk) }
+// Returns how much was lost, since you can lose only the yolk that you have.
+fn Game.lose_yolk(edit self, amount: Size) -> Size {
+  lost = min(amount, @yolk)
+  @yolk -= lost
+  lost
+}
 
 fn Game.act(edit self, action: Action, edit events: List<Event>) {
   claim has_acted(old self, action, @mixture)
+  claim @you
+    == if action is :step(cell) { cell } else if action is :escape { @spoon } else { old @you }
+  claim @lemon == if action is :squeeze { old @lemon - 1 } else { old @lemon }
   claim @hold == if action is :squeeze { 3 } else { old @hold }
+  claim @yolk == if action is :coat(_) { max(old @yolk - 1, 0) } else { old @yolk }
   claim if old @yolk > 0 {
     @yolk + yolk_reported(events) == old @yolk + yolk_reported(old events)
   }
@@ -152,7 +160,7 @@ fn Game.act(edit self, action: Action, edit events: List<Event>) {
       was_set = @is_set()
       events.push(:coated(@drop_in(cell)))
       @mixture.coat(cell)
-      @lose_yolk(1)
+      _ = @lose_yolk(1)
       if @is_set() and not was_set { events.push(:set) }
     }
   }
@@ -160,9 +168,23 @@ fn Game.act(edit self, action: Action, edit events: List<Event>) {
 
 fn Game.move_oil(edit self, action: Action, edit events: List<Event>) {
   claim same_obstacles(@mixture, old @mixture)
+  claim if (old @mixture).tiles[@you] is not :drop(_) {
+    @mixture.tiles[@you] == (old @mixture).tiles[@you]
+  }
+
+  claim @hold == if action is :squeeze { old @hold } else { max(old @hold - 1, 0) }
   claim if action is :squeeze or old @hold > 0 { identical(@mixture, old @mixture) }
   claim if action is not :escape {
     has_oil_moved(old self, action, @you, old @mixture, @mixture)
+  }
+
+  claim if action is not :escape {
+    @yolk
+      == if is_oil_awake(old self, action) {
+        max(old @yolk - sliding.thirst_beside(@you, old @mixture, halves(action)), 0)
+      } else {
+        old @yolk
+      }
   }
 
   claim @yolk + yolk_reported(events) == old @yolk + yolk_reported(old events)
@@ -178,8 +200,8 @@ fn Game.move_oil(edit self, action: Action, edit events: List<Event>) {
   resting: List<Cell> = if action is :cut(cell, spill) { [cell, spill] } else { [] }
   advance = sliding.advance(edit @mixture, @you, @spoon, resting)
   for cell in advance.merges { events.push(:merged(@drop_in(cell))) }
-  if advance.drunk > 0 { events.push(:drunk(advance.drunk)) }
-  @lose_yolk(advance.drunk)
+  drunk = @lose_yolk(advance.drunk)
+  if drunk > 0 { events.push(:drunk(drunk)) }
 }
 
 // A pour is aimed at least this many steps from you. That's out of reach of your one move, so you
@@ -216,6 +238,8 @@ fn Game.landing_cell(self, aim: Cell) -> Cell {
 }
 
 fn Game.announce(edit self) {
+  claim @announced is some(pour) and is_clear_to_pour(self, pour.cell)
+
   serving = @jug.serving(@served)
   @announced = Pour { drop: serving.drop, cell: @landing_cell(serving.aim) }
   @served += 1
