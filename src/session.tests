@@ -25,6 +25,10 @@ test "a slip, a look or a call for help costs nothing" {
   expect after([".", line]).game == after(["."]).game
 }
 
+test "q, which is next to w and a, doesn't throw the game away" {
+  expect not after([".", "q"]).has_quit
+}
+
 test "a line of moves plays them in order" { expect after(["wa"]).game == after(["w", "a"]).game }
 
 test "a line of moves never runs past an announcement, or costs anything unseen" (
