@@ -21,8 +21,15 @@ fn key_for(move: Move) -> Key {
 
 type Command = moves(List<Move>) | look | hint | notes | help | again | quit
 
+// The line is this whole word, give or take capitals and the spaces around it.
+spec fn spells(line: Str, word: Str) -> Bool { line.trim().lower_ascii() == word }
+
 // Returns none unless the whole line makes sense, so that a slip plays no part of it.
 fn parse(line: Str) -> Command? {
+  // Nothing is saved, so a command that gives up the game has to be typed in full.
+  claim (result is some(:quit)) == spells(line, "quit")
+  claim (result is some(:again)) == spells(line, "again")
+
   text = line.trim().lower_ascii()
   match text {
     "" | "look" => :look
@@ -102,6 +109,9 @@ pub fn Session.respond(edit self, line: Str) -> List<Text> {
 
   // A slip, or any word but a move or `again`, costs nothing.
   claim if parse(line) is not some(:moves(_) | :again) { @game == old @game }
+
+  // Only the word itself quits.
+  claim @has_quit == (old @has_quit or spells(line, "quit"))
 
   command =
     parse(line) else return ["The bowl doesn't know that word. Try w, a, s, d, ., l or help."]
