@@ -47,5 +47,7 @@ None.
 - A species' note is shown when it's first announced, once in a run of the program.
 - In a line of several moves, only the first can cut, coat, squeeze, cost yolk or lose. The rest
   also stop at an announcement. A line with any unknown letter plays nothing.
+- `quit` and `again` have to be typed in full. Capitals don't matter in any line. An empty line or
+  `look` shows the bowl again, and `wait`, `lemon` and `?` stand for `.`, `l` and `help`.
 - A hint's search can miss a win, and never uses lemon.
 - Nothing is saved, and there's no undo. A seed is a whole number from 0 to 2^64 - 1.

@@ -39,7 +39,7 @@ fn parse(line: Str) -> Command? {
     "notes" => :notes
     "help" | "?" => :help
     "again" => :again
-    "quit" | "q" => :quit
+    "quit" => :quit
     else => :moves(try parse_moves(text))
   }
 }
