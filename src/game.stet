@@ -59,7 +59,7 @@ pub type Game {
   claim every cell: Cell { (@mixture.tiles[cell] is :spoon) == (cell == @spoon) }
 
 pub fn Game.new(jug: Jug) -> Game {
-  claim result.mixture.poured == 0 and result.hold == 0
+  claim result.jug == jug and result.mixture.poured == 0 and result.hold == 0
   claim result.lemon == 2 and result.yolk == 40
   claim result.ending is none and is_playable(result)
   claim every cell: Cell { result.mixture.tiles[cell] is :wet | :spoon }
@@ -278,6 +278,9 @@ pub fn Game.play(edit self, move: Move) -> List<Event> {
 
   // A refused move costs nothing.
   claim if fails { self == old self }
+
+  // The pours keep coming from the same jug.
+  claim @jug == old @jug
 
   // Yolk only dwindles.
   claim @yolk <= old @yolk

@@ -72,6 +72,9 @@ pub type Session {
 }
 
 pub fn Session.new(bowl: Bowl) -> Session {
+  // You play the very bowl that was checked, from its first turn.
+  claim result.game == Game.new(bowl.jug)
+
   Session { game: Game.new(bowl.jug), solution: bowl.solution, plan: bowl.solution }
 }
 
@@ -101,6 +104,10 @@ pub fn Session.respond(edit self, line: Str) -> List<Text> {
   // However many moves are on the line, only the pour that was announced before it can land.
   claim parse(line) is some(:again) or has_only_pour_of(old @game, @game)
   claim if parse(line) is some(:again) { @game.mixture.poured == 0 }
+
+  // No line swaps the bowl for another, and `again` goes back to its first turn.
+  claim @game.jug == old @game.jug
+  claim if spells(line, "again") { @game == Game.new(old @game.jug) }
 
   // A line's first move is played if it can be, and only that one can cost anything or lose.
   claim if parse(line) is some(:moves([move, ..])) and (old @game).after(move) is some(first) {
@@ -144,7 +151,7 @@ spec fn is_at_no_cost(first: Game, last: Game) -> Bool {
 
 fn Session.play(edit self, moves: [Move]) -> List<Text> {
   claim @game == old @game or announces(result, @game)
-  claim has_only_pour_of(old @game, @game)
+  claim has_only_pour_of(old @game, @game) and @game.jug == old @game.jug
   claim if moves.first() is some(move) and (old @game).after(move) is some(first) {
     is_at_no_cost(first, @game)
   }
