@@ -114,6 +114,11 @@ pub fn Session.respond(edit self, line: Str) -> List<Text> {
     is_at_no_cost(first, @game)
   }
 
+  // If it can't be, none of the line is.
+  claim if parse(line) is some(:moves([move, ..])) and (old @game).after(move) is none {
+    @game == old @game
+  }
+
   // A slip, or any word but a move or `again`, costs nothing.
   claim if parse(line) is not some(:moves(_) | :again) { @game == old @game }
 
@@ -155,6 +160,8 @@ fn Session.play(edit self, moves: [Move]) -> List<Text> {
   claim if moves.first() is some(move) and (old @game).after(move) is some(first) {
     is_at_no_cost(first, @game)
   }
+
+  claim if moves.first() is some(move) and (old @game).after(move) is none { @game == old @game }
 
   var story = List<Text>()
   for index, move in moves {

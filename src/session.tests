@@ -45,6 +45,24 @@ test "a line of moves never runs past an announcement, or costs anything unseen"
   }
 }
 
+test "a whole win that's typed ahead is played as typed, and stops before every cut and coat" {
+  dealt = bowl.deal(1)
+  var session = Session.new(dealt), replay = copy session.game
+  while session.game.ending is none {
+    rest = dealt.solution[replay.turn..]
+    _ = session.respond(rest.map(move => "{key_for(move).letter}").join(""))
+    expect session.game.turn > replay.turn
+    for index, move in rest[..session.game.turn - replay.turn] {
+      expect index == 0 or replay.action_for(move) is :step(_) | :wait | :escape
+      _ = replay.play(move)
+    }
+
+    expect session.game == replay
+  }
+
+  expect session.game.ending == :escaped
+}
+
 // The claims stop at the announcement's sentence. This reads the sentence, and the map's mark.
 test "whatever a line pours was shown, in words and on the map, before it was typed" (
   seed: u8,
