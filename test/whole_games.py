@@ -8,6 +8,9 @@ import subprocess
 import zlib
 
 PROGRAM = os.environ["PROGRAM"]
+INSETS = [3, 1, 0, 0, 0, 1, 3]
+BOWL = {(x, y) for y, inset in enumerate(INSETS) for x in range(inset, 15 - inset)}
+WARNINGS = {"BROKEN": "BREAKS", "SPENT": "SPENDS", "SEALED": "SEALS"}
 
 
 class Screen:
@@ -19,6 +22,10 @@ class Screen:
             (x, y): lines[top + 1 + y][3 * x + 1 : 3 * x + 4] for x in range(15) for y in range(7)
         }
         self.spoon = next(at for at, glyph in cells.items() if "(" in glyph)
+        self.you = next(at for at, glyph in cells.items() if "@" in glyph)
+        self.sour = {at for at, glyph in cells.items() if glyph == " * "}
+        self.thread = {at for at, glyph in cells.items() if glyph == " ~ "}
+        self.bare = {at for at, glyph in cells.items() if glyph == " . "}
         self.walls = {at for at, glyph in cells.items() if "#" in glyph}
         self.marks = [at for at, glyph in cells.items() if "!" in glyph]
         self.sizes = {
@@ -39,6 +46,34 @@ class Screen:
         self.announced = int(announced[2]) if announced else 0
         self.announced_letter = announced[1] if announced else ""
         self.keys = re.findall(r"\[(.)\] ", lines[-2])
+        self.warnings = dict(re.findall(r"\[(.)\] [^[]*\(([A-Z]+)", lines[-2]))
+
+    def gauge(self, name):
+        return re.search(rf"   {name}  +(.*)", self.text)[1]
+
+
+def steps_from(start, through):
+    """Returns the fewest steps to each cell that can be reached by way of these cells."""
+    steps, queue = {start: 0}, [start]
+    for x, y in queue:
+        for at in {(x - 1, y), (x + 1, y), (x, y - 1), (x, y + 1)} & through - steps.keys():
+            steps[at] = steps[x, y] + 1
+            queue.append(at)
+    return steps
+
+
+def has_true_thread(screen):
+    """Says whether the gauge and the thread both give a shortest way to the spoon."""
+    steps = steps_from(screen.you, BOWL - screen.walls).get(screen.spoon)
+    if steps is None:
+        return screen.gauge("spoon") == "cut off" and not screen.thread
+    # Oil, a pour's mark or a sour cell can hide a part of the thread.
+    along = steps_from(screen.you, BOWL - screen.walls - screen.bare)
+    return (
+        screen.gauge("spoon").startswith(f"{steps} step")
+        and along.get(screen.spoon) == steps
+        and len(screen.thread) <= steps
+    )
 
 
 def is_still(before, after):
@@ -76,8 +111,10 @@ def play(seed, choose):
         assert not screen.walls and not screen.sizes
         poured = in_walls = 0
         last_held_turn = 0
+        squeezes = []
         while screen.keys:
-            before, screen = screen, Screen(say(choose(screen, say)))
+            key = choose(screen, say)
+            before, screen = screen, Screen(say(key))
             where = f"bowl {seed}:\n{before.text}{screen.text}"
             assert len(screen.marks) == (screen.announced > 0), where
             if "ESCAPED" not in screen.text:
@@ -95,6 +132,18 @@ def play(seed, choose):
             assert len(screen.walls - before.walls) == (screen.coated > 0), where
             is_overgrown = any(size > screen.limit for size in screen.sizes.values())
             assert is_overgrown == ("BROKEN" in screen.text), where
+
+            if key == "l":
+                squeezes.append(screen.you)
+            assert screen.sour == set(squeezes) - {screen.you}, where
+            assert screen.gauge("lemon") == str(2 - len(squeezes)), where
+            largest = max(screen.sizes.values(), default=0)
+            assert screen.gauge("largest") == f"{largest}, breaks past 9", where
+            sauce = f" {in_walls}/60" if in_walls < 60 else "SET: reach the spoon"
+            assert screen.gauge("sauce").endswith(sauce), where
+            assert has_true_thread(screen), where
+            due = next((word for ending, word in WARNINGS.items() if ending in screen.text), None)
+            assert before.warnings.get(key) == due, where
     assert game.returncode == 0
     return screen.text
 
