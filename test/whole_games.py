@@ -6,6 +6,7 @@ import random
 import re
 import subprocess
 import zlib
+from concurrent.futures import ThreadPoolExecutor
 
 PROGRAM = os.environ["PROGRAM"]
 INSETS = [3, 1, 0, 0, 0, 1, 3]
@@ -152,8 +153,14 @@ def by_hint(_screen, say):
     return re.search(r"try \[(.)\]", say("hint"))[1]
 
 
-for seed in [*range(15), 2**64 - 1]:
-    assert "ESCAPED" in play(seed, by_hint)
+def side_by_side(job, seeds):
+    """Runs a game for each seed, several at a time, since most of the time goes on dealing."""
+    with ThreadPoolExecutor(4) as pool:
+        return list(pool.map(job, seeds))
+
+
+for last_screen in side_by_side(lambda seed: play(seed, by_hint), [*range(15), 2**64 - 1]):
+    assert "ESCAPED" in last_screen, last_screen
 
 dice = random.Random(1)
 for seed in range(15):
@@ -193,10 +200,11 @@ def fingerprint(seed):
 
 
 # Players pass seeds on. If this fails, mend the program, and don't write the file again.
-for known in pathlib.Path(__file__).with_name("known_bowls.txt").read_text().splitlines():
-    if not known.startswith("#"):
-        found = fingerprint(int(known.split()[0]))
-        assert found == known, f"a seed's bowl has changed: it was {known}, and is {found}"
+lines = pathlib.Path(__file__).with_name("known_bowls.txt").read_text().splitlines()
+records = [line for line in lines if not line.startswith("#")]
+seeds = [int(known.split()[0]) for known in records]
+for known, found in zip(records, side_by_side(fingerprint, seeds)):
+    assert found == known, f"a seed's bowl has changed: it was {known}, and is {found}"
 
 odd_input = b"\xff\x00\x1b[2J\n" + b"." * 10_000_000 + b"\n" + b"x" * 10_000_000
 output = subprocess.run([PROGRAM, "1"], input=odd_input, capture_output=True, check=True).stdout
