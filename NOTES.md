@@ -1,7 +1,19 @@
 # Notes
 
 ## Open questions about the spec
-None.
+- **Should a Glint head for a gap between two walls' corners?** Its note says that it will slip
+  through one, and that pens hold it only briefly. As built, it uses a gap only if it's already
+  there. In bowl 314, after `aa.dwsawswswaaslsawwdd` with one move to a line, the g3 is two steps from
+  being beside you, and never moves. If penned Glints made for the gap, some seeds would get other
+  bowls: 3 of the first 200 in a trial, and a fourth lost its winning moves. The other choice is to
+  soften the note, which changes no bowl.
+- **Should being shut in beside the spoon end the game?** If walls leave you only the spoon, and the
+  sauce isn't set, the thread counts as open. The coat isn't warned of, and you can only wait for the
+  sauce to break. Bowl 648 shows it, after `swwdaadww.d.s.aada.dds`. It could count as sealed in,
+  but a Glint can sometimes still reach you there, and rule 9 would change.
+- **Should every seed have its own bowl?** Seeds that differ by a multiple of 2^56, such as 7 and
+  72057594037927943, share one. Telling them apart would change the bowls of seeds from 2^56 up,
+  against rule 6.
 
 ## Rules that must always hold
 1. Oil is never lost. All that was poured is in a creature or in a wall.
@@ -26,6 +38,7 @@ None.
 - The sauce sets at 60 oil in walls, and the pouring goes on after that.
 - A creature that's left beside you stays there and drinks, but only if it was already beside you
   when its move came. Diagonals aren't beside.
+- Creatures meet only by entering the same cell. Ones that are side by side don't merge.
 - A merged creature has the larger one's species, or in a tie the species of the one that was there.
 - A cut leaves the smaller half in place. The other goes straight back, or else to the left or right
   of the cut. With no wet cell for it, the cut is refused. Both halves rest for that turn.
@@ -37,13 +50,15 @@ None.
   left, down and right.
 - Oil with no way to reach you stays still. A way is measured in straight steps, for a Glint too, so
   a penned Glint slips out between two corners only if it's already at that gap.
-- The spoon refuses you until the sauce is set. Oil doesn't move or land on the turn that you leave.
+- The spoon refuses you until the sauce is set. Oil doesn't move or land on the turn that you leave,
+  and a pour that was announced is called off.
 - Creatures don't count as cutting your thread to the spoon. Only walls do.
 - Coating with your last yolk loses. You're told once too little is left to set the sauce.
 - If several endings come at once, a broken sauce comes first, then no yolk, and then being sealed in.
 - A seed fixes each pour's time, size and species. Its cell is at least three steps from you when it's
-  announced, and where possible is clear of other oil and has a way to you. If no such cell has a
-  way to you, it lands on other oil.
+  announced. Where possible it has a way to you, and is three steps from other oil too. Failing the
+  second, it may be right on a creature. If no cell has a way to you, it lands on other oil, if any
+  is far enough from you.
 - A species' note is shown when it's first announced, once in a run of the program.
 - In a line of several moves, only the first can cut, coat, squeeze, cost yolk or lose. The rest
   also stop at an announcement. A line with any unknown letter plays nothing.

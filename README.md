@@ -29,7 +29,7 @@ past 9, if your yolk runs out, or if a wall cuts your last way to the spoon.
 | `b2` | A small creature, of size 1 to 3. Walk into it to coat it, for 1 yolk. |
 | `B5` | A large one. Walk into it to cut it in two. The letter is its species, of which there are six. |
 | `#o#` | A wall that was once a creature. Its eye follows you. |
-| `!5!` | Where a pour of that size lands after your next move. |
+| `!5!` | Where a pour of that size lands after your next move. If a creature is in that cell, it's marked instead, as in `!b2`. |
 | `(_)` and `~` | The spoon, and the shortest wet thread to it. |
 | `*` | A sour cell, which you can cross and oil can't. Before a creature, it means that lemon holds it still. |
 
@@ -57,7 +57,8 @@ only tested. The rules of a turn are written out in src/rules.stet.
   halves rest for that turn. A step is to a touching cell that's nearer to you by the shortest walk,
   and is never onto you. Only a Glint's is slantwise.
 - A creature that has a walk to you and isn't yet beside you always has a step, unless it's a Mope.
-  Which of several steps a species prefers is only tested.
+  A walk is in straight steps, for a Glint too. Which of several steps a species prefers is only
+  tested.
 - A cut makes two halves of the same species, which differ by one at most. The smaller stays put.
   Which wet cell beside it the other takes is only tested.
 - A wall never changes. A new one was a small creature beside you, and took yolk if you had any.
@@ -67,6 +68,8 @@ only tested. The rules of a turn are written out in src/rules.stet.
 - You start with 40 yolk, and no move adds any. A turn takes 1 for a coat, and 1 for each creature
   that was already beside the cell you end in, or 2 for a Tippler. It takes no other. A creature
   doesn't drink if you've just struck it, or if lemon holds it, or on the turn that you leave.
+- The coat and the drinking that a turn reports add up to the yolk that it took. Putting them into
+  words is only tested.
 - You start with two wedges. Each squeeze uses one, and sours your cell for good. Oil is never in a
   sour cell, the spoon's or yours.
 - On the turn of a squeeze and for your next three moves, no oil slides or drinks, whenever it was
@@ -77,6 +80,7 @@ only tested. The rules of a turn are written out in src/rules.stet.
   exactly when you have no yolk, and failing that, sealed in exactly when walls cut every way to the
   spoon.
 - You escape exactly when you step onto the spoon, which you can do just when 60 oil is in walls.
+- No pour is left announced once the game has ended.
 
 **Pours, and lines of moves**
 - The only oil that a turn adds is the pour that was announced before it. Unless you reach the spoon
@@ -85,13 +89,16 @@ only tested. The rules of a turn are written out in src/rules.stet.
 - While the game goes on, the greeting and every answer that changes the game have the sentence that
   announces the coming pour. However many moves are on your next line, no other pour can land. That
   the sentence and the map's `!` are right, and are printed before the line is read, is only tested.
-- Only a line's first move can cost yolk or lemon, or lose. A line that isn't read as moves or as
-  `again` leaves the game as it was. Reading the line is only tested.
+- Only a line's first move can cost yolk or lemon, or lose, and if it's refused, the line changes
+  nothing. That the later moves are played as typed, and never cut, is only tested.
+- Only the word `quit` quits, and only the word `again` restarts. Any other line that isn't read as
+  moves leaves the game as it was. Reading the moves is only tested.
 
 **Checked on every run:** that the bowl can be set and escaped. Before a bowl is served, a search
 finds winning moves, which use no lemon, and they're replayed by the real rules. It's proved that no
-bowl skips that check. A seed has 40 drafts, of which about half pass. If none did, it would get one
-fixed bowl, which a test shows can be won.
+bowl skips that check, and that the checked bowl is the one that you play, also after `again`. A seed
+has 40 drafts, of which about half pass. If none did, it would get one fixed bowl, which a test shows
+can be won.
 
 **A seed's bowl:** the compiler checks that dealing uses nothing but the seed. That a later version
 deals the same bowls is only tested, against recorded ones: the pours of 124 games in
