@@ -3,14 +3,14 @@
 ## Open questions about the spec
 - **Should a Glint head for a gap between two walls' corners?** Its note says that it will slip
   through one, and that pens hold it only briefly. As built, it uses a gap only if it's already
-  there. In bowl 314, after `aa.dwsawswswaaslsawwdd` with one move to a line, the g3 is two steps from
-  being beside you, and never moves. If penned Glints made for the gap, some seeds would get other
-  bowls: 3 of the first 200 in a trial, and a fourth lost its winning moves. The other choice is to
-  soften the note, which changes no bowl.
+  there. If penned Glints made for the gap, some seeds would get other bowls: 3 of the first 200 did
+  in a trial. The other choice is to soften the note, which changes no bowl. To see it, play these in
+  bowl 7, one move to a line, and then wait. The g3 stays a step short of its gap.
+  `aaad.saddddsaswwaa..ww..aads..daww.sddadwslaaadsw.waawdssddsa.wasadssdwddad.s..wwddw`
 - **Should being shut in beside the spoon end the game?** If walls leave you only the spoon, and the
   sauce isn't set, the thread counts as open. The coat isn't warned of, and you can only wait for the
   sauce to break. Bowl 648 shows it, after `swwdaadww.d.s.aada.dds`. It could count as sealed in,
-  but a Glint can sometimes still reach you there, and rule 9 would change.
+  which would change rule 9.
 - **Should every seed have its own bowl?** Seeds that differ by a multiple of 2^56, such as 7 and
   72057594037927943, share one. Telling them apart would change the bowls of seeds from 2^56 up,
   against rule 6.
