@@ -9,8 +9,8 @@
   `aaad.saddddsaswwaa..ww..aads..daww.sddadwslaaadsw.waawdssddsa.wasadssdwddad.s..wwddw`
 - **Should being shut in beside the spoon end the game?** If walls leave you only the spoon, and the
   sauce isn't set, the thread counts as open. The coat isn't warned of, and you can only wait for the
-  sauce to break. Bowl 648 shows it, after `swwdaadww.d.s.aada.dds`. It could count as sealed in,
-  which would change rule 9.
+  sauce to break. Bowl 648 shows it, after `swwdaadww.d.s.aada.dds` with one move to a line.
+  It could count as sealed in, which would change rule 9.
 - **Should every seed have its own bowl?** Seeds that differ by a multiple of 2^56, such as 7 and
   72057594037927943, share one. Telling them apart would change the bowls of seeds from 2^56 up,
   against rule 6.
