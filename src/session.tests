@@ -107,6 +107,31 @@ test "a coat that seals you in is warned of, and then told" {
   expect screen.contains("spoon    cut off") and screen.contains("You are SEALED IN.")
 }
 
+const shut_in_line = "The walls leave you only the spoon, too soon. You could start again."
+
+test "a coat that shuts you in is warned of, and every showing of the bowl then says so" {
+  (seed, keys, coat, key) = each(
+    (8, "sssasaa...w.", "[d] coat b1", "d"),
+    (648, "swwdaadww.d.s.aada.dd", "[s] coat u3", "s"),
+  )
+  var session = opened_with(u64(seed), keys)
+  expect session.prompt() == "{coat} (SHUTS you in)  [.] wait  [l] lemon"
+
+  for line in [key, ".", "look", "l"] {
+    expect session.respond(line).last_items(2) == [shut_in_line, "[.] wait  [l] lemon"]
+  }
+
+  expect not session.respond("again").has(shut_in_line)
+}
+
+test "a coat that leaves you only the spoon doesn't shut you in if it sets the sauce" {
+  keys = "dd.wdd.daaaaaa.as.adddddawwdwddswda.aaawaaaad.wddwawwaaawwasdsssdssaswwd.ddwdwd.daasdad.ssaawdddddd...aa.."
+  var session = opened_with(26, keys)
+  expect session.prompt() == "[s] coat u2  [.] wait  [l] lemon"
+  expect session.respond("s").last_items(2)
+    == ["still: the sauce is SET. Now the spoon.", "[d] ESCAPE  [.] wait  [l] lemon"]
+}
+
 test "a pour that you escape from isn't marked on the last map" {
   keys = "aa.sa.daddwwadd.wwawaadadawsd...wwwss.sasasawadawwsw.daaa.aawwawaassaaaawwaawwdaww"
   var session = opened_with(943, keys)
