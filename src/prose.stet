@@ -52,6 +52,8 @@ pub fn hint(key: Char, turns: Int) -> Text {
 pub const too_little_yolk =
   "There is too little of you left to set this sauce. You could start again."
 
+pub const shut_in = "The walls leave you only the spoon, too soon. You could start again."
+
 pub const no_hint = "The naturalist can see no way out from here, but has been wrong before."
 
 pub table refusal(reason: Refusal) -> Str {

@@ -141,6 +141,20 @@ spec fn is_ending_of(mixture: Mixture, you: Cell, spoon: Cell, yolk: Int, ending
   }
 }
 
+// The game is still going and the sauce isn't set. The spoon is beside you, and each of your other
+// sides has a wall or the bowl's side.
+pub spec fn has_only_spoon(game: Game) -> Bool {
+  game.ending is none
+    and not has_set(game.mixture)
+    and is_inside(game.spoon)
+    and is_beside(game.you, game.spoon)
+    and every cell: Cell {
+      if is_beside(game.you, cell) and is_inside(cell) and cell != game.spoon {
+        game.mixture.tiles[cell] is :wall(_)
+      }
+    }
+}
+
 spec fn is_clear_to_pour(game: Game, cell: Cell) -> Bool {
   is_inside(cell) and is_open(game.mixture.tiles[cell]) and grid.steps_apart(cell, game.you) >= 3
 }

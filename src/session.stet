@@ -1,6 +1,6 @@
 // One player's conversation with the game: a line comes in, and some lines go out.
 import ./bowl { Bowl }
-import ./game { Event, Game, Move }
+import ./game { Event, Game, Move, has_only_spoon }
 import ./prose
 import ./search
 import ./species { Species }
@@ -217,6 +217,11 @@ fn Session.hint(edit self) -> Text {
 
 fn Session.screen(edit self, story: [Text]) -> List<Text> {
   claim @game == old @game and announces(result, @game)
+
+  // While you're shut in, the line above the list of moves says so.
+  claim if has_only_spoon(@game) {
+    result.size >= 2 and result[result.size - 2] == prose.shut_in
+  }
 
   var lines: List<Text> = [""]
   lines.append(view.bowl(@game))

@@ -132,6 +132,68 @@ test "a coat that leaves you only the spoon doesn't shut you in if it sets the s
     == ["still: the sauce is SET. Now the spoon.", "[d] ESCAPE  [.] wait  [l] lemon"]
 }
 
+// The game goes on, but every way is barred by something that can't move or change.
+fn is_stranded(game: Game) -> Bool {
+  grid.Direction.all.all(direction => {
+    _ = game.action_for(:go(direction)) catch reason { return reason is :rim | :wall | :not_set }
+    false
+  })
+}
+
+// Heads for the spoon, stays beside it, and strikes whatever comes.
+fn lurking_move(game: Game) -> Move {
+  steps = game.steps_to_spoon()
+  var chosen = Move.wait
+  for direction in grid.Direction.all {
+    match game.action_for(:go(direction)) catch _ { continue } {
+      :coat(_) | :cut(_, _) => return :go(direction)
+      :step(cell) if steps[cell] < steps[game.you] => chosen = :go(direction)
+      else => {}
+    }
+  }
+
+  chosen
+}
+
+// Plays the keys and then lurks to the end, checking every screen. Says whether you were stranded.
+fn check_lurking(seed: u8, keys: [Key]) -> Bool {
+  var session = first_draft(seed), was_stranded = false
+  while session.game.ending is none {
+    game = session.game
+    choices = session.prompt().split_text("  ").list()
+    for key in Key.all {
+      next = game.after(key.move) else continue
+      choice = choices.first_where(one => one.starts_with("[{key.letter}]")) else panic("unlisted")
+      expect choice.contains("SHUTS") == (is_stranded(next) and not is_stranded(game))
+    }
+
+    typed = keys.get(game.turn)?.move
+    move = if typed is some(first) and game.after(first) is not none {
+      first
+    } else {
+      lurking_move(game)
+    }
+
+    screen = session.respond("{key_for(move).letter}")
+    expect screen.has(shut_in_line) == is_stranded(session.game)
+    was_stranded = was_stranded or is_stranded(session.game)
+  }
+
+  was_stranded
+}
+
+test "you're warned just before, and told just while, you can never move again" (
+  seed: u8,
+  keys: List<Key>,
+) {
+  _ = check_lurking(seed, keys)
+}
+
+test "lurking by the spoon does strand you, in some bowls and not in others" {
+  outcomes = List.filled_by(20, seed => check_lurking(u8(seed), []))
+  expect outcomes.has(true) and outcomes.has(false)
+}
+
 test "a pour that you escape from isn't marked on the last map" {
   keys = "aa.sa.daddwwadd.wwawaadadawsd...wwwss.sasasawadawwsw.daaa.aawwawaassaaaawwaawwdaww"
   var session = opened_with(943, keys)
