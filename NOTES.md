@@ -7,10 +7,6 @@
   in a trial. The other choice is to soften the note, which changes no bowl. To see it, play these in
   bowl 7, one move to a line, and then wait. The g3 stays a step short of its gap.
   `aaad.saddddsaswwaa..ww..aads..daww.sddadwslaaadsw.waawdssddsa.wasadssdwddad.s..wwddw`
-- **Should being shut in beside the spoon end the game?** If walls leave you only the spoon, and the
-  sauce isn't set, the thread counts as open. The coat isn't warned of, and you can only wait for the
-  sauce to break. Bowl 648 shows it, after `swwdaadww.d.s.aada.dds` with one move to a line.
-  It could count as sealed in, which would change rule 9.
 - **Should every seed have its own bowl?** Seeds that differ by a multiple of 2^56, such as 7 and
   72057594037927943, share one. Telling them apart would change the bowls of seeds from 2^56 up,
   against rule 6.
@@ -32,6 +28,8 @@
    when walls cut every way to the spoon.
 10. A cut makes halves.
 11. I have two wedges of lemon, and oil never enters a sour cell or the spoon's.
+12. I'm never shut in by a move that wasn't listed with the warning, and I'm told that I'm shut in
+    only when I am.
 
 ## Other rules that a player would notice
 - A turn goes: your move, the oil's moves (nearest first), the pour, and then the ending, if any.
@@ -54,6 +52,8 @@
   and a pour that was announced is called off.
 - Creatures don't count as cutting your thread to the spoon. Only walls do.
 - Coating with your last yolk loses. You're told once too little is left to set the sauce.
+- A coat that would shut you in but loses at once has only the warning that it loses.
+- While you're shut in, every showing of the bowl says so, directly above the list of moves.
 - If several endings come at once, a broken sauce comes first, then no yolk, and then being sealed in.
 - A seed fixes each pour's time, size and species. Its cell is at least three steps from you when it's
   announced. Where possible it has a way to you, and is three steps from other oil too. Failing the

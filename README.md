@@ -46,6 +46,10 @@ beside you drinks your yolk.
 
 The last line of each turn lists your moves, and warns of any that would lose at once.
 
+It also warns of a coat that would *shut you in*: beside the spoon before the sauce is set, with a
+wall or the bowl's side on each of your other three sides. That doesn't end the game, but you can
+never move again, and the screen says so. A larger pocket can be hopeless too, but isn't warned of.
+
 ## What's proved
 These hold for every turn and every line that the program finishes. That it never crashes partway is
 only tested. The rules of a turn are written out in src/rules.stet.
@@ -82,6 +86,12 @@ only tested. The rules of a turn are written out in src/rules.stet.
 - You escape exactly when you step onto the spoon, which you can do just when 60 oil is in walls.
 - No pour is left announced once the game has ended.
 
+**Being shut in**
+- Only a coat can shut you in, and a move's warning is `(SHUTS you in)` exactly when it would. That
+  the list of moves has each warning beside its move is only tested.
+- While you're shut in, every way is refused, and a showing of the bowl says so in its last line but
+  one. That it says so at no other time is only tested.
+
 **Pours, and lines of moves**
 - The only oil that a turn adds is the pour that was announced before it. Unless you reach the spoon
   on that turn, it does land, with the announced cell, size and species, and merges with any
@@ -105,5 +115,5 @@ deals the same bowls is only tested, against recorded ones: the pours of 124 gam
 test/known_bowls.txt, and whole games, drafts and servings in the .tests files. If one of those fails
 after a change to the pours, the oil's steps or the search, players' seeds have changed.
 
-**Only tested:** everything else. That includes when and where pours are aimed, hints, the warnings,
-and that the screen shows the game truly.
+**Only tested:** everything else. That includes when and where pours are aimed, hints, the other
+warnings, and that the screen shows the game truly.

@@ -81,6 +81,22 @@ pub fn Game.has_yolk_to_set(self) -> Bool {
   @mixture.set_oil() + largest_small * (@yolk - 1) >= oil_to_set
 }
 
+// This is no ending, though all that's left is to wait for one.
+pub fn Game.is_shut_in(self) -> Bool {
+  claim result == has_only_spoon(self)
+
+  // It never tells you to give up while you have a way to go.
+  claim if result {
+    every direction: Direction { is_refused(self, :go(direction)) }
+  }
+
+  sides = grid.sides(@you)
+  @ending is none
+    and not @is_set()
+    and sides.has(@spoon)
+    and sides.all(cell => @mixture.tiles[cell] is :wall(_) | :spoon)
+}
+
 // Returns the length of the wet thread from each cell to the spoon. Creatures don't block it, since
 // they may yet move.
 pub fn Game.steps_to_spoon(self) -> Distances {
@@ -413,4 +429,12 @@ pub fn Game.after(self, move: Move) -> Game? {
   var next = self
   _ = next.play(move) catch _ { return none }
   next
+}
+
+// No step or cut can shut you in, and nor can anything that the oil does.
+pub proof fn only_a_coat_shuts_you_in(game: Game, move: Move) {
+  require is_playable(game) and not has_only_spoon(game)
+  claim if game.after(move) is some(next) and has_only_spoon(next) {
+    game.action_for(move) is :coat(_)
+  }
 }

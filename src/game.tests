@@ -1,4 +1,5 @@
 import ./pictures
+import ./prose
 
 // Nothing is poured into a staged game.
 fn staged(picture: Str) -> Game {
@@ -88,6 +89,39 @@ test "a wall that cuts the last thread loses, but a creature in the gap doesn't"
   dead_end = ". # . / # @ 1 / . # ."
   expect played(dead_end, [:wait]).ending is none
   expect played(dead_end, [right]).ending == :sealed
+}
+
+// You're this many steps along a walled passage from the spoon, with a b1 in its mouth.
+fn in_passage(steps: Int) -> Game {
+  var game = staged("@")
+  game.you = game.spoon + steps
+  for cell in game.spoon + 1..=game.you {
+    for wall in [cell - grid.width, cell + grid.width] {
+      game.mixture.pour(wall, Drop { size: 1 })
+      game.mixture.coat(wall)
+    }
+  }
+
+  game.mixture.pour(game.you + 1, Drop { size: 1 })
+  game
+}
+
+test "a coat that would shut you in, but loses at once, is warned of only as losing" {
+  var game = in_passage(1)
+  expect prose.warning(game, right) == " (SHUTS you in)"
+
+  game.yolk = 1
+  expect prose.warning(game, right) == " (SPENDS you)"
+
+  game.announced = Pour { drop: Drop { size: 10 }, cell: grid.center }
+  expect prose.warning(game, right) == " (BREAKS the sauce)"
+}
+
+test "a larger pocket isn't warned of, even beside the spoon" {
+  var game = in_passage(2)
+  expect prose.warning(game, right) == ""
+  for move in [right, left] { _ = game.play(move) }
+  expect game.steps_to_spoon()[game.you] == 1 and not game.is_shut_in()
 }
 
 test "the spoon takes you only once the sauce is set" {

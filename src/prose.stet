@@ -1,6 +1,9 @@
 // The sentences that tell you what has happened, and what you can do.
 import unicode/wrapping
-import ./game { Action, Ending, Event, Game, Pour, Refusal, lemon_moves, oil_to_set, size_limit }
+import ./game {
+  Action, Ending, Event, Game, Move, Pour, Refusal, has_only_spoon, lemon_moves, oil_to_set,
+  size_limit,
+}
 import ./mixture { Drop, largest_small }
 import ./species { Species }
 import ./view { label }
@@ -86,9 +89,17 @@ pub fn action(action: Action, game: Game) -> Text {
   }
 }
 
-pub table warning(ending: Ending?) -> Str {
-  some(:broke)           => " (BREAKS the sauce)"
-  some(:spent)           => " (SPENDS you)"
-  some(:sealed)          => " (SEALS you in)"
-  some(:escaped) or none => ""
+// Returns what goes after a move in the list, which is nothing unless it would lose or shut you in.
+pub fn warning(game: Game, move: Move) -> Str {
+  claim (result == " (SHUTS you in)")
+    == (not has_only_spoon(game) and game.after(move) is some(next) and has_only_spoon(next))
+
+  next = game.after(move) else return ""
+  match next.ending {
+    some(:broke) => " (BREAKS the sauce)"
+    some(:spent) => " (SPENDS you)"
+    some(:sealed) => " (SEALS you in)"
+    none if next.is_shut_in() and not game.is_shut_in() => " (SHUTS you in)"
+    some(:escaped) | none => ""
+  }
 }

@@ -164,6 +164,7 @@ spec fn is_clear_to_pour(game: Game, cell: Cell) -> Bool {
 spec fn is_playable(game: Game) -> Bool {
   if game.ending is none {
     game.yolk > 0
+      and is_inside(game.you)
       and not is_overgrown(game.mixture)
       and game.mixture.tiles[game.you] is :wet | :sour
       and if game.announced is some(pour) { is_clear_to_pour(game, pour.cell) }

@@ -237,16 +237,17 @@ fn Session.screen(edit self, story: [Text]) -> List<Text> {
   }
 
   if @game.ending is none and not @game.has_yolk_to_set() { lines.push(prose.too_little_yolk) }
+  if @game.is_shut_in() { lines.push(prose.shut_in) }
   lines + [@prompt()]
 }
 
-// Lists the moves that can be made, and warns of any that would lose at once.
+// Lists the moves that can be made, and warns of any that would lose at once or shut you in.
 fn Session.prompt(self) -> Text {
   if @game.ending is not none { return "[again] [quit]" }
   var choices = List<Text>()
   for key in Key.all {
     action = @game.action_for(key.move) catch _ { continue }
-    warning = prose.warning(@game.after(key.move)?.ending)
+    warning = prose.warning(@game, key.move)
     choices.push("[{key.letter}] {prose.action(action, @game)}{warning}")
   }
 

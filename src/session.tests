@@ -189,9 +189,13 @@ test "you're warned just before, and told just while, you can never move again" 
   _ = check_lurking(seed, keys)
 }
 
-test "lurking by the spoon does strand you, in some bowls and not in others" {
-  outcomes = List.filled_by(20, seed => check_lurking(u8(seed), []))
-  expect outcomes.has(true) and outcomes.has(false)
+test "lurking by the spoon does strand you" { expect check_lurking(u8(each(0..20)), []) }
+
+test "being shut in is told below having too little yolk" {
+  var session = first_draft(50)
+  for key in "dddddds....a..w........................d".chars { _ = session.respond("{key}") }
+  expect session.respond("look").last_items(3)
+    == [prose.too_little_yolk, shut_in_line, "[.] wait  [l] lemon"]
 }
 
 test "a pour that you escape from isn't marked on the last map" {

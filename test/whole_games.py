@@ -12,6 +12,7 @@ PROGRAM = os.environ["PROGRAM"]
 INSETS = [3, 1, 0, 0, 0, 1, 3]
 BOWL = {(x, y) for y, inset in enumerate(INSETS) for x in range(inset, 15 - inset)}
 WARNINGS = {"BROKEN": "BREAKS", "SPENT": "SPENDS", "SEALED": "SEALS"}
+SHUT_IN = "The walls leave you only the spoon, too soon. You could start again."
 
 
 class Screen:
@@ -47,6 +48,7 @@ class Screen:
         self.announced = int(announced[2]) if announced else 0
         self.announced_letter = announced[1] if announced else ""
         self.keys = re.findall(r"\[(.)\] ", lines[-2])
+        self.says_shut_in = lines[-3] == SHUT_IN
         self.warnings = dict(re.findall(r"\[(.)\] [^[]*\(([A-Z]+)", lines[-2]))
 
     def gauge(self, name):
@@ -144,6 +146,11 @@ def play(seed, choose):
             assert screen.gauge("sauce").endswith(sauce), where
             assert has_true_thread(screen), where
             due = next((word for ending, word in WARNINGS.items() if ending in screen.text), None)
+            open_cells = steps_from(screen.you, BOWL - screen.walls - {screen.spoon})
+            is_shut_in = bool(screen.keys) and in_walls < 60 and len(open_cells) == 1
+            assert screen.says_shut_in == (SHUT_IN in screen.text) == is_shut_in, where
+            if is_shut_in and not before.says_shut_in:
+                due = "SHUTS"
             assert before.warnings.get(key) == due, where
     assert game.returncode == 0
     return screen.text
@@ -165,6 +172,9 @@ for last_screen in side_by_side(lambda seed: play(seed, by_hint), [*range(15), 2
 dice = random.Random(1)
 for seed in range(15):
     play(seed, lambda screen, _say: dice.choice(screen.keys))
+
+keys = iter("sssasaa...w.dl")
+assert "BROKEN" in play(8, lambda _screen, _say: next(keys, "."))  # This game shuts you in.
 
 
 def squeezing_on(turn):
@@ -191,7 +201,8 @@ def fingerprint(seed):
             pours.append(
                 (screen.turn, screen.spoon, screen.marks, screen.announced_letter, screen.announced)
             )
-        blows = re.findall(r"\[(.)\] (?:coat|cut) \w+(?:  |$)", screen.text)
+        # The recorded games take any blow that doesn't lose at once, even one that shuts you in.
+        blows = re.findall(r"\[(.)\] (?:coat|cut) \w+(?:  |$| \(SHUTS)", screen.text)
         keys = blows or [key for key in screen.keys if key != "l" or screen.turn % 20 == 19]
         return keys[zlib.crc32(f"{seed} {screen.turn}".encode()) % len(keys)]
 
