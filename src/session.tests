@@ -128,8 +128,37 @@ test "a coat that leaves you only the spoon doesn't shut you in if it sets the s
   keys = "dd.wdd.daaaaaa.as.adddddawwdwddswda.aaawaaaad.wddwawwaaawwasdsssdssaswwd.ddwdwd.daasdad.ssaawdddddd...aa.."
   var session = opened_with(26, keys)
   expect session.prompt() == "[s] coat u2  [.] wait  [l] lemon"
-  expect session.respond("s").last_items(2)
+
+  screen = session.respond("s")
+  expect screen.last_items(2)
     == ["still: the sauce is SET. Now the spoon.", "[d] ESCAPE  [.] wait  [l] lemon"]
+  expect screen[6].ends_with("sauce    SET: reach the spoon")
+  expect session.respond("d")[6].ends_with("sauce    SET")
+}
+
+test "a coat that sets the sauce and seals you in doesn't send you to the spoon" {
+  keys = "dddddaaa.wadssdddd.a.adsaawawa....daaaawawwasdd.ddswdawaaswwaasadsdwaaddddaadwwwsswadd."
+  var session = opened_with(14, keys)
+  screen = session.respond("w")
+  expect screen[10..] == [
+    "You coat g3. It pales, and goes on watching.",
+    "The last wet thread to the spoon closes. You beat every one of these walls,",
+    "and they will keep you company. You are SEALED IN.",
+    "[again] [quit]",
+  ]
+  expect screen[6].ends_with("sauce    SET")
+}
+
+test "a coat that sets the sauce and spends you doesn't send you to the spoon" {
+  keys = "s.sdaww.wdawaaaadawdw.ddaa.asadass.aassaddww.dwddssdaasdwdw.w..ss...aaawswdada...d.ddwa...ss..d"
+  var session = opened_with(3, keys)
+  screen = session.respond("w")
+  expect screen[10..] == [
+    "You coat t3. It pales, and goes on watching. H5 lands without a sound.",
+    "There is none of you left to be anywhere in particular. You are SPENT.",
+    "[again] [quit]",
+  ]
+  expect screen[6].ends_with("sauce    SET")
 }
 
 // The game goes on, but every way is barred by something that can't move or change.
