@@ -309,6 +309,11 @@ pub fn Game.play(edit self, move: Move) -> List<Event> {
   // A turn reports just the yolk that it took.
   claim if succeeds and old @yolk > 0 { yolk_reported(result) == old @yolk - @yolk }
 
+  // A turn sends you to the spoon just when it sets the sauce and you can still go.
+  claim if succeeds {
+    result.has(:set) == (not has_set(old @mixture) and has_set(@mixture) and @ending is none)
+  }
+
   // A wall is forever.
   claim every cell in 0..cell_count {
     if (old @mixture).tiles[cell] is :wall(_) { @mixture.tiles[cell] == (old @mixture).tiles[cell] }

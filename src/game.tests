@@ -142,6 +142,27 @@ test "the spoon takes you only once the sauce is set" {
   expect game.ending == :escaped
 }
 
+test "a coat that sets the sauce is reported so, unless it loses in any of the three ways" {
+  (picture, yolk, ending) = each(
+    ("@ 1", 2, none),
+    ("@ 1", 1, some(Ending.spent)),
+    ("@ 1 / 5 / 5", 9, some(Ending.broke)),
+    (". # . / # @ 1 / . # .", 9, some(Ending.sealed)),
+  )
+  var game = staged(picture)
+  game.yolk = yolk
+  for cell in grid.cells.filter(cell => grid.column(cell) > 8) {
+    lacking = oil_to_set - 1 - game.mixture.set_oil()
+    if lacking == 0 { break }
+    game.mixture.pour(cell, Drop { size: min(lacking, 3) })
+    game.mixture.coat(cell)
+  }
+
+  events = game.play(right)
+  expect game.is_set() and game.ending == ending
+  expect events.has(:set) == (ending is none)
+}
+
 test "a pour lands after your next move, and merges with a creature that has slid there" {
   picture = "@ . . . . 2"
   var game = staged(picture)

@@ -142,8 +142,11 @@ def play(seed, choose):
             assert screen.gauge("lemon") == str(2 - len(squeezes)), where
             largest = max(screen.sizes.values(), default=0)
             assert screen.gauge("largest") == f"{largest}, breaks past 9", where
-            sauce = f" {in_walls}/60" if in_walls < 60 else "SET: reach the spoon"
-            assert screen.gauge("sauce").endswith(sauce), where
+            sauce = f" {in_walls}/60" if in_walls < 60 else "SET"
+            can_leave = in_walls >= 60 and bool(screen.keys)
+            assert screen.gauge("sauce").endswith(sauce + ": reach the spoon" * can_leave), where
+            is_sent = "Now the spoon." in screen.text.replace("\n", " ")
+            assert is_sent == (can_leave and in_walls - screen.coated < 60), where
             assert has_true_thread(screen), where
             due = next((word for ending, word in WARNINGS.items() if ending in screen.text), None)
             open_cells = steps_from(screen.you, BOWL - screen.walls - {screen.spoon})
