@@ -52,6 +52,8 @@
   and a pour that was announced is called off.
 - Creatures don't count as cutting your thread to the spoon. Only walls do.
 - Coating with your last yolk loses. You're told once too little is left to set the sauce.
+- A turn that sets the sauce and loses doesn't tell of the setting. Once the game has ended, a set
+  sauce's gauge reads just `SET`.
 - A coat that would shut you in but loses at once has only the warning that it loses.
 - While you're shut in, every showing of the bowl says so, directly above the list of moves.
 - If several endings come at once, a broken sauce comes first, then no yolk, and then being sealed in.

@@ -85,6 +85,8 @@ only tested. The rules of a turn are written out in src/rules.stet.
   spoon.
 - You escape exactly when you step onto the spoon, which you can do just when 60 oil is in walls.
 - No pour is left announced once the game has ended.
+- A turn reports that the sauce has set exactly when it sets it and doesn't lose. Putting that into
+  words, and the gauge, are only tested.
 
 **Being shut in**
 - Only a coat can shut you in, and a move's warning is `(SHUTS you in)` exactly when it would. That

@@ -32,7 +32,7 @@ pub type Event =
   | coated(Drop)
   | cut(Drop)
   | squeezed
-  | set
+  | set  // The sauce has set, and the game goes on.
   | merged(Drop)
   | drunk(Size)
   | landed(Drop)
@@ -158,6 +158,9 @@ fn Game.act(edit self, action: Action, edit events: List<Event>) {
     @yolk + yolk_reported(events) == old @yolk + yolk_reported(old events)
   }
 
+  claim events.has(:set)
+    == ((old events).has(:set) or (not has_set(old @mixture) and has_set(@mixture)))
+
   match action {
     :step(cell) => @you = cell
     :escape => @you = @spoon
@@ -204,6 +207,7 @@ fn Game.move_oil(edit self, action: Action, edit events: List<Event>) {
   }
 
   claim @yolk + yolk_reported(events) == old @yolk + yolk_reported(old events)
+  claim events.has(:set) == (old events).has(:set)
 
   // The squeeze's own turn is still too, but isn't one of the hold's moves.
   if action is :squeeze { return }
@@ -266,6 +270,7 @@ fn Game.land_pour(edit self, edit events: List<Event>) {
   claim has_landed(old @announced, old @mixture, @mixture)
     and same_obstacles(@mixture, old @mixture)
   claim yolk_reported(events) == yolk_reported(old events)
+  claim events.has(:set) == (old events).has(:set)
 
   pour = @announced.take() else return
   is_merge = @mixture.tiles[pour.cell] is :drop(_)
@@ -418,11 +423,13 @@ pub fn Game.play(edit self, move: Move) -> List<Event> {
   }
 
   prove same_obstacles(@mixture, acted)
+  prove has_set(@mixture) == has_set(acted)
 
   prove if move is :squeeze or old @hold > 0 { is_still(old self, action, self) }
 
   @turn += 1
   @ending = @judge()
+  if @ending is not none { events.retain(event => event is not :set) }
   if @ending is none and @turn >= @next_announcement { @announce() }
   events
 }

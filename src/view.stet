@@ -87,10 +87,12 @@ fn gauges(game: Game) -> List<Text> {
     "turn     {game.turn}",
     "yolk     {game.yolk}",
     "lemon    {game.lemon}",
-    if game.is_set() {
+    if not game.is_set() {
+      "sauce    {bar} {set_oil}/{oil_to_set}"
+    } else if game.ending is none {
       "sauce    SET: reach the spoon"
     } else {
-      "sauce    {bar} {set_oil}/{oil_to_set}"
+      "sauce    SET"
     },
     "largest  {game.mixture.largest_size()}, breaks past {size_limit}",
     if steps == grid.unreachable {
