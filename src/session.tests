@@ -294,6 +294,18 @@ test "the notebook has only the species that you've met" {
   expect session.respond("notes").count(line => line.contains("Gutta")) == 1
 }
 
+test "the Glint's note doesn't say that it will get out of a pen" {
+  var session = opened_with(648, "swwdaadww.d.s.aada.d")
+  expect session.respond("notes").join("\n").contains("""
+      From the naturalist's notebook: the Glint, Gutta obliqua (g)
+      | There, did you see? It can step slantwise, even between the corners of two
+      | walls, though it never goes looking for such a gap. It must still be
+      | squarely beside you to drink. Early collectors kept them in pens, with
+      | mixed results.
+
+    """)
+}
+
 test "typing a bowl's solution sets the sauce and escapes" {
   dealt = bowl.deal(each(u64(1), 2, 3))
   var session = Session.new(dealt), seen = ""
