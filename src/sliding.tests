@@ -73,3 +73,30 @@ test "an usher takes the way that's nearer the spoon, which is to the left" {
 }
 
 test "a tippler drinks double" { expect first_advance("@ t1").drunk == 2 }
+
+// The species' note has these words, and they're borne out by what it does in some turns.
+fn check_note(species: Species, words: Str, turns: Int, picture: Str, later: Str) {
+  expect species.note().replace("\n", " ").contains(words)
+  expect after(turns, picture) == later
+}
+
+test "every species moves as its note says" {
+  species = each(Species.all)
+  match species {
+    :bead => check_note(species, "round any wall", 3, ". # / @ # 2 / .", ". # / @ # . / 2")
+    :tippler => check_note(species, "shortest way", 3, ". # / @ # t2 / .", ". # / @ # . / t2")
+    :mope => check_note(species, "stand behind a wall for hours", 60, "@ # m2", "@ # m2")
+    :usher => check_note(species, "nearer the spoon", 1, "@ . / . . / . u2", "@ . / . . / u2 .")
+    :huddler => {
+      (picture, later) = ("@ / . / # . h2 / m1 #", "@ / . / # h2 . / m1 #")
+      check_note(species, "the one nearer other oil", 1, picture, later)
+    }
+    :glint => {
+      (at_gap, through_gap) = ("@ / . . # / . # g2", "@ / . g2 # / . # .")
+      check_note(species, "corners of two walls", 1, at_gap, through_gap)
+
+      pen = "@ . # # # / . # . g2 # / . . # # #"
+      check_note(species, "never goes looking for such a gap", 60, pen, pen)
+    }
+  }
+}
