@@ -1,12 +1,6 @@
 # Notes
 
 ## Open questions about the spec
-- **Should a Glint head for a gap between two walls' corners?** Its note says that it will slip
-  through one, and that pens hold it only briefly. As built, it uses a gap only if it's already
-  there. If penned Glints made for the gap, some seeds would get other bowls: 3 of the first 200 did
-  in a trial. The other choice is to soften the note, which changes no bowl. To see it, play these in
-  bowl 7, one move to a line, and then wait. The g3 stays a step short of its gap.
-  `aaad.saddddsaswwaa..ww..aads..daww.sddadwslaaadsw.waawdssddsa.wasadssdwddad.s..wwddw`
 - **Should every seed have its own bowl?** Seeds that differ by a multiple of 2^56, such as 7 and
   72057594037927943, share one. Telling them apart would change the bowls of seeds from 2^56 up,
   against rule 6.

@@ -35,8 +35,8 @@ pub fn Species.note(self) -> Str {
       No one has seen a Huddler alone for long, or seen two of them for long either.
       """
     :glint => """
-      There, did you see? It can step slantwise, and will slip between the corners of two walls.
-      It must still be squarely beside you to drink. Early collectors kept them in pens, briefly.
+      There, did you see? It can step slantwise, even between the corners of two walls, though it never goes looking for such a gap.
+      It must still be squarely beside you to drink. Early collectors kept them in pens, with mixed results.
       """
     :usher => """
       A courteous animal. Given two ways toward you, it takes the one nearer the spoon, as if to show you out.
