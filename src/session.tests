@@ -29,6 +29,19 @@ test "q, which is next to w and a, doesn't throw the game away" {
   expect not after([".", "q"]).has_quit
 }
 
+const unknown_word = "The bowl doesn't know that word. Try w, a, s, d, ., l or help."
+
+test "help and an unknown word end with the list of moves, and its warnings" {
+  (seed, keys, moves) = each(
+    (7, "", "[w] step  [a] step  [s] step  [d] step  [.] wait  [l] lemon"),
+    (1, "wddwdw.ds.", "[a] coat b3 (SEALS you in)  [.] wait  [l] lemon"),
+    (1, "wddwdw.ds.a", "[again] [quit]"),
+  )
+  var session = opened_with(u64(seed), keys)
+  expect session.respond("help") == prose.rules() + commands + [moves]
+  for slip in ["q", "wx", "xyz"] { expect session.respond(slip) == [unknown_word, moves] }
+}
+
 test "a line of moves plays them in order" { expect after(["wa"]).game == after(["w", "a"]).game }
 
 test "a line of moves never runs past an announcement, or costs anything unseen" (
