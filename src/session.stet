@@ -92,6 +92,7 @@ spec fn has_only_pour_of(shown: Game, game: Game) -> Bool {
 
 pub fn Session.greeting(edit self) -> List<Text> {
   claim @game == old @game and announces(result, @game)
+  claim result.last() == @prompt()
 
   title: List<Text> = ["THE THICKENING", ""]
   title + prose.wrapped(prose.opening) + [""] + prose.rules() + commands + @screen([])
@@ -121,6 +122,9 @@ pub fn Session.respond(edit self, line: Str) -> List<Text> {
 
   // A slip, or any word but a move or `again`, costs nothing.
   claim if parse(line) is not some(:moves(_) | :again) { @game == old @game }
+
+  // Unless you quit, every answer ends with what you can do next.
+  claim spells(line, "quit") or result.last() == @prompt()
 
   // Only the word itself quits.
   claim @has_quit == (old @has_quit or spells(line, "quit"))
@@ -156,6 +160,7 @@ spec fn is_at_no_cost(first: Game, last: Game) -> Bool {
 
 fn Session.play(edit self, moves: [Move]) -> List<Text> {
   claim @game == old @game or announces(result, @game)
+  claim result.last() == @prompt()
   claim has_only_pour_of(old @game, @game) and @game.jug == old @game.jug
   claim if moves.first() is some(move) and (old @game).after(move) is some(first) {
     is_at_no_cost(first, @game)
@@ -217,6 +222,7 @@ fn Session.hint(edit self) -> Text {
 
 fn Session.screen(edit self, story: [Text]) -> List<Text> {
   claim @game == old @game and announces(result, @game)
+  claim result.last() == @prompt()
 
   // While you're shut in, the line above the list of moves says so.
   claim if has_only_spoon(@game) {
