@@ -24,6 +24,7 @@
 11. I have two wedges of lemon, and oil never enters a sour cell or the spoon's.
 12. I'm never shut in by a move that wasn't listed with the warning, and I'm told that I'm shut in
     only when I am.
+13. Unless I quit, every answer ends with what I can do next.
 
 ## Other rules that a player would notice
 - A turn goes: your move, the oil's moves (nearest first), the pour, and then the ending, if any.

@@ -44,7 +44,8 @@ beside you drinks your yolk.
 | `hint` | Ask for a move that leads to a win. Following every hint from the start always wins. |
 | `notes`, `help`, `again`, `quit` | Reread the naturalist's notes or the rules, restart the bowl, or leave. |
 
-The last line of each turn lists your moves, and warns of any that would lose at once.
+The last line of each answer lists your moves, and warns of any that would lose at once. Once the
+game has ended, it's `[again] [quit]`.
 
 It also warns of a coat that would *shut you in*: beside the spoon before the sauce is set, with a
 wall or the bowl's side on each of your other three sides. That doesn't end the game, but you can
@@ -105,6 +106,8 @@ only tested. The rules of a turn are written out in src/rules.stet.
   nothing. That the later moves are played as typed, and never cut, is only tested.
 - Only the word `quit` quits, and only the word `again` restarts. Any other line that isn't read as
   moves leaves the game as it was. Reading the moves is only tested.
+- The greeting, and the answer to every line but `quit`, end with the list of moves for the game as
+  it then stands. What's in that list is only tested.
 
 **Checked on every run:** that the bowl can be set and escaped. Before a bowl is served, a search
 finds winning moves, which use no lemon, and they're replayed by the real rules. It's proved that no

@@ -57,6 +57,8 @@ pub const too_little_yolk =
 
 pub const shut_in = "The walls leave you only the spoon, too soon. You could start again."
 
+pub const unknown_word = "The bowl doesn't know that word. Try w, a, s, d, ., l or help."
+
 pub const no_hint = "The naturalist can see no way out from here, but has been wrong before."
 
 pub table refusal(reason: Refusal) -> Str {

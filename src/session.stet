@@ -129,14 +129,13 @@ pub fn Session.respond(edit self, line: Str) -> List<Text> {
   // Only the word itself quits.
   claim @has_quit == (old @has_quit or spells(line, "quit"))
 
-  command =
-    parse(line) else return ["The bowl doesn't know that word. Try w, a, s, d, ., l or help."]
+  command = parse(line) else return [prose.unknown_word, @prompt()]
   match command {
     :moves(moves) => @play(moves)
     :look => @screen([])
     :hint => [@hint(), @prompt()]
     :notes => @met.flat_map(species => prose.field_note(species)) + [@prompt()]
-    :help => prose.rules() + commands
+    :help => prose.rules() + commands + [@prompt()]
     :again => {
       @game = Game.new(@game.jug)
       @plan = @solution
