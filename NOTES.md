@@ -1,9 +1,7 @@
 # Notes
 
 ## Open questions about the spec
-- **Should every seed have its own bowl?** Seeds that differ by a multiple of 2^56, such as 7 and
-  72057594037927943, share one. Telling them apart would change the bowls of seeds from 2^56 up,
-  against rule 6.
+None.
 
 ## Rules that must always hold
 1. Oil is never lost. All that was poured is in a creature or in a wall.

@@ -7,6 +7,8 @@ from above. Every creature that you subdue becomes a wall, so winning slowly clo
     tmp/main        # a bowl picked for you
     tmp/main 7      # bowl 7, which is the same every time
 
+Seeds that are a multiple of 2^56 apart, such as 7 and 72057594037927943, share a bowl.
+
 ```
           ___________________________
     _____/ .  .  .  .  .  .  .  .  . \_____       bowl     11

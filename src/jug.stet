@@ -31,7 +31,7 @@ fn stage_of(index: Size) -> Stage {
   Stage.all[min(index / servings_per_stage, Stage.all.size - 1)]
 }
 
-// The generator keeps only the low 64 bits, so a seed's top byte makes no difference (NOTES.md).
+// The generator keeps only the low 64 bits, so a seed's top byte makes no difference (README.md).
 fn Jug.generator(self, stream: Size) -> random.Rng {
   random.stream(i128(@seed) * 256 + @draft, stream)
 }

@@ -34,6 +34,11 @@ fn checksum(jug: Jug) -> u32 {
   fnv.hash_32("{jug.spoon()}: {words.join(", ")}")
 }
 
+test "seeds that are a multiple of 2^56 apart share a bowl" (jug: Jug, times: u8) {
+  twin = Jug { ..jug, seed: jug.seed +% (u64(times) << 56) }
+  expect checksum(twin) == checksum(jug)
+}
+
 // Players pass seeds on. If this fails, mend the code, and leave the numbers alone.
 test checksum {
   Jug { seed: 0 }                          => 370616369
