@@ -46,12 +46,13 @@ beside you drinks your yolk.
 | `hint` | Ask for a move that leads to a win. Following every hint from the start always wins. |
 | `notes`, `help`, `again`, `quit` | Reread the naturalist's notes or the rules, restart the bowl, or leave. |
 
-The last line of each answer lists your moves, and warns of any that would lose at once. Once the
-game has ended, it's `[again] [quit]`.
+Unless you quit, every answer ends with a list of your moves, which warns of any that would lose at
+once. When the game has ended, the list is `[again] [quit]`.
 
-It also warns of a coat that would *shut you in*: beside the spoon before the sauce is set, with a
-wall or the bowl's side on each of your other three sides. That doesn't end the game, but you can
-never move again, and the screen says so. A larger pocket can be hopeless too, but isn't warned of.
+The list also warns of a coat that would *shut you in*. That's when the sauce isn't set, and you're
+beside the spoon with a wall or the bowl's side on each of your other three sides. It doesn't end the
+game, but you can never move again, and the screen says so. A larger pocket can be hopeless too, but
+isn't warned of.
 
 ## What's proved
 These hold for every turn and every line that the program finishes. That it never crashes partway is
