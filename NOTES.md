@@ -1,9 +1,12 @@
 # Notes
 
 ## Open questions about the spec
-None.
+- Should a second run be refused a FILE that another is still playing? Today it isn't. FILE is always
+  one whole game, that of the run which wrote last, so the other's moves can be lost.
 
 ## Rules that must always hold
+The rules of play hold of the moves that remain after `undo` or `again`.
+
 1. Oil is never lost. All that was poured is in a creature or in a wall.
 2. My yolk only dwindles, and only by a coat or by a creature beside me drinking.
 3. A creature that I coat is a wall forever, and there are no other walls.
@@ -23,6 +26,12 @@ None.
 12. I'm never shut in by a move that wasn't listed with the warning, and I'm told that I'm shut in
     only when I am.
 13. Unless I quit, every answer ends with what I can do next.
+14. A game that I go back to, or come back to, is exactly the one that its remaining moves give from
+    the first turn, and plays on the same.
+15. However the program is stopped, the FILE of `--save` holds a whole game, with every move that
+    I've been shown and haven't given up. A refused FILE is never changed, and without `--save` no
+    file is touched.
+16. After the `undo` that a hint names, following every hint wins.
 
 ## Other rules that a player would notice
 - A turn goes: your move, the oil's moves (nearest first), the pour, and then the ending, if any.
@@ -54,10 +63,21 @@ None.
   announced. Where possible it has a way to you, and is three steps from other oil too. Failing the
   second, it may be right on a creature. If no cell has a way to you, it lands on other oil, if any
   is far enough from you.
-- A species' note is shown when it's first announced, once in a run of the program.
+- A species' note is shown when it's first announced, once in a run of the program. `undo` and
+  `again` leave the notebook alone. A resumed game's has the species announced before its turn.
 - In a line of several moves, only the first can cut, coat, squeeze, cost yolk or lose. The rest
   also stop at an announcement. A line with any unknown letter plays nothing.
-- `quit` and `again` have to be typed in full. Capitals don't matter in any line. An empty line or
-  `look` shows the bowl again, and `wait`, `lemon` and `?` stand for `.`, `l` and `help`.
+- `quit`, `again` and `undo` have to be typed in full. Capitals don't matter in any line. An empty
+  line or `look` shows the bowl again, and `wait`, `lemon` and `?` stand for `.`, `l` and `help`.
 - A hint's search can miss a win, and never uses lemon.
-- Nothing is saved, and there's no undo. A seed is a whole number from 0 to 2^64 - 1.
+- The N of `undo N` is digits after one or more spaces, and at least 1. It may have leading zeros and
+  be of any length. Any other form is an unknown word. An N that's more than the turn changes nothing.
+- After `undo` or resuming, hints are what they'd be if you had typed the remaining moves and asked
+  for none. So the way out from the first turn is kept while you're on it, but one that a later hint
+  found is searched for afresh, and may be missed.
+- A hint that knows no way out names the fewest moves to undo after which it would name a move.
+- FILE is read only in the very form that's written: no capitals, extra spaces, carriage returns or
+  leading zeros. Its number has to equal any SEED that's given, even if the two share a bowl.
+- FILE is written before the greeting of a resumed game too, so one that can't be written stops the
+  program at once. An answer that doesn't change the game writes nothing.
+- A seed is a whole number from 0 to 2^64 - 1.
