@@ -52,6 +52,10 @@ pub fn hint(key: Char, turns: Int) -> Text {
   "The naturalist whispers: try [{key}]. I know a way out in {turns.with_noun("turn", "turns")}."
 }
 
+pub fn taken_back(count: Int) -> Text { "You take back {count.with_noun("move", "moves")}." }
+
+pub const too_few_moves = "There aren't that many moves to take back."
+
 pub const too_little_yolk =
   "There is too little of you left to set this sauce. You could start again."
 

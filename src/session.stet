@@ -1,6 +1,7 @@
 // One player's conversation with the game: a line comes in, and some lines go out.
 import ./bowl { Bowl }
 import ./game { Event, Game, Move, has_only_spoon }
+import ./jug { Jug }
 import ./prose
 import ./search
 import ./species { Species }
@@ -19,22 +20,25 @@ fn key_for(move: Move) -> Key {
   Key.all.first_where(key => key.move == move) else panic("every move has a key")
 }
 
-type Command = moves(List<Move>) | look | hint | notes | help | again | quit
+type MoveCount = Int where it >= 1
+type Command = moves(List<Move>) | undo(MoveCount) | look | hint | notes | help | again | quit
 
 // The line is this whole word, give or take capitals and the spaces around it.
 spec fn spells(line: Str, word: Str) -> Bool { line.trim().lower_ascii() == word }
 
 // Returns none unless the whole line makes sense, so that a slip plays no part of it.
 fn parse(line: Str) -> Command? {
-  // Nothing is saved, so a command that gives up the game has to be typed in full.
+  // A command that gives up the game has to be typed in full.
   claim (result is some(:quit)) == spells(line, "quit")
   claim (result is some(:again)) == spells(line, "again")
 
   text = line.trim().lower_ascii()
+  if text.strip_prefix("undo ") is some(count) { return :undo(try parse_count(count)) }
   match text {
     "" | "look" => :look
     "lemon" => :moves([:squeeze])
     "wait" => :moves([:wait])
+    "undo" => :undo(1)
     "hint" => :hint
     "notes" => :notes
     "help" | "?" => :help
@@ -42,6 +46,11 @@ fn parse(line: Str) -> Command? {
     "quit" => :quit
     else => :moves(try parse_moves(text))
   }
+}
+
+// A count that's too large to hold is still a count, and more than any game's moves.
+fn parse_count(text: Str) -> MoveCount? {
+  MoveCount.of(try text.trim_chars(" ").bytes.parse_size_clamped(10))
 }
 
 fn parse_moves(text: Str) -> List<Move>? {
@@ -59,10 +68,19 @@ const commands: List<Text> = [
   "  w a s d  go up, left, down or right    .  wait    l  squeeze lemon",
   "  Several on a line, as in ddw, stop early when something needs your eye.",
   "  hint    notes  reread the notebook    again  restart this bowl    help    quit",
+  "  undo  take back a move    undo 5  take back five",
 ]
+
+// The game that the moves give from the first turn, or none if the rules refuse one of them.
+spec fn game_after(jug: Jug, moves: [Move]) -> Game? {
+  last = moves.last() else return Game.new(jug)
+  (try game_after(jug, moves[..moves.size - 1])).after(last)
+}
 
 pub type Session {
   game: Game,
+  // The moves that have been played and not given up, one for each turn.
+  pub readonly moves: List<Move> = [],
   solution: List<Move>,
   // Moves that are known to win from here. It's empty once the player has gone another way.
   plan: List<Move>,
@@ -70,6 +88,8 @@ pub type Session {
   met: List<Species> = [],
   pub readonly has_quit: Bool = false,
 }
+  // However you came to it, the game is the one that its moves give from the first turn.
+  claim game_after(@game.jug, @moves) == @game and @game.turn == @moves.size
 
 pub fn Session.new(bowl: Bowl) -> Session {
   // You play the very bowl that was checked, from its first turn.
@@ -90,6 +110,10 @@ spec fn has_only_pour_of(shown: Game, game: Game) -> Bool {
   added == 0 or (shown.announced is some(pour) and added == pour.drop.size)
 }
 
+spec fn begins_with(moves: [Move], first: [Move]) -> Bool {
+  moves.size >= first.size and moves[..first.size] == first
+}
+
 pub fn Session.greeting(edit self) -> List<Text> {
   claim @game == old @game and announces(result, @game)
   claim result.last() == @prompt()
@@ -103,7 +127,7 @@ pub fn Session.respond(edit self, line: Str) -> List<Text> {
   claim @game == old @game or announces(result, @game)
 
   // However many moves are on the line, only the pour that was announced before it can land.
-  claim parse(line) is some(:again) or has_only_pour_of(old @game, @game)
+  claim parse(line) is some(:again | :undo(_)) or has_only_pour_of(old @game, @game)
   claim if parse(line) is some(:again) { @game.mixture.poured == 0 }
 
   // No line swaps the bowl for another, and `again` goes back to its first turn.
@@ -120,8 +144,20 @@ pub fn Session.respond(edit self, line: Str) -> List<Text> {
     @game == old @game
   }
 
-  // A slip, or any word but a move or `again`, costs nothing.
-  claim if parse(line) is not some(:moves(_) | :again) { @game == old @game }
+  // `undo` takes back just the last moves that it names, or none if there aren't that many.
+  claim if parse(line) is some(:undo(count)) {
+    if count <= old @game.turn {
+      @moves == (old @moves)[..old @game.turn - count]
+    } else {
+      self == old self
+    }
+  }
+
+  // No other line but `again` gives up a move.
+  claim parse(line) is some(:again | :undo(_)) or begins_with(@moves, old @moves)
+
+  // A slip, or any word but a move, `undo` or `again`, costs nothing.
+  claim if parse(line) is not some(:moves(_) | :undo(_) | :again) { @game == old @game }
 
   // Unless you quit, every answer ends with what you can do next.
   claim spells(line, "quit") or result.last() == @prompt()
@@ -132,19 +168,46 @@ pub fn Session.respond(edit self, line: Str) -> List<Text> {
   command = parse(line) else return [prose.unknown_word, @prompt()]
   match command {
     :moves(moves) => @play(moves)
+    :undo(count) if count > @game.turn => [prose.too_few_moves, @prompt()]
+    :undo(count) => {
+      @go_back_to(@game.turn - count)
+      @screen([prose.taken_back(count)])
+    }
     :look => @screen([])
     :hint => [@hint(), @prompt()]
     :notes => @met.flat_map(species => prose.field_note(species)) + [@prompt()]
     :help => prose.rules() + commands + [@prompt()]
     :again => {
-      @game = Game.new(@game.jug)
-      @plan = @solution
+      @go_back_to(0)
       @screen([])
     }
     :quit => {
       @has_quit = true
       ["The bowl is quiet again."]
     }
+  }
+}
+
+// Plays one move and returns what happened, or fails with the reason that it can't be played.
+fn Session.play_turn(edit self, move: Move) -> List<Event> {
+  events = @game.play(move)
+  @moves.push(move)
+  if @plan.first() == move { _ = @plan.remove(0) } else { @plan.clear() }
+  events
+}
+
+// Plays the game again from its first turn, so that only the notebook outlasts a move that's taken
+// back.
+fn Session.go_back_to(edit self, turn: Size) {
+  require turn <= @moves.size
+  claim @moves == (old @moves)[..turn] and @game.jug == old @game.jug
+
+  kept = copy @moves[..turn]
+  @game = Game.new(@game.jug)
+  @moves = []
+  @plan = @solution
+  for move in kept {
+    _ = @play_turn(move) catch _ { panic("a move that was played once is refused") }
   }
 }
 
@@ -161,6 +224,7 @@ fn Session.play(edit self, moves: [Move]) -> List<Text> {
   claim @game == old @game or announces(result, @game)
   claim result.last() == @prompt()
   claim has_only_pour_of(old @game, @game) and @game.jug == old @game.jug
+  claim begins_with(@moves, old @moves)
   claim if moves.first() is some(move) and (old @game).after(move) is some(first) {
     is_at_no_cost(first, @game)
   }
@@ -184,13 +248,12 @@ fn Session.play(edit self, moves: [Move]) -> List<Text> {
       break
     }
 
-    events = @game.play(move) catch reason {
+    events = @play_turn(move) catch reason {
       if index == 0 { return [prose.refusal(reason), @prompt()] }
       story.push(prose.refusal(reason))
       break
     }
 
-    if @plan.first() == move { _ = @plan.remove(0) } else { @plan.clear() }
     story.append(events.map(event => prose.event(event)))
     if @game.ending is not none { break }
   }
@@ -248,7 +311,7 @@ fn Session.screen(edit self, story: [Text]) -> List<Text> {
 
 // Lists the moves that can be made, and warns of any that would lose at once or shut you in.
 fn Session.prompt(self) -> Text {
-  if @game.ending is not none { return "[again] [quit]" }
+  if @game.ending is not none { return "[undo] [again] [quit]" }
   var choices = List<Text>()
   for key in Key.all {
     action = @game.action_for(key.move) catch _ { continue }

@@ -1,5 +1,5 @@
+import ./game { Ending }
 import ./grid
-import ./jug { Jug }
 
 // Skips the search for a solution, which most tests don't need.
 fn first_draft(seed: u64) -> Session {
@@ -35,7 +35,7 @@ test "help and an unknown word end with the list of moves, and its warnings" {
   (seed, keys, moves) = each(
     (7, "", "[w] step  [a] step  [s] step  [d] step  [.] wait  [l] lemon"),
     (1, "wddwdw.ds.", "[a] coat b3 (SEALS you in)  [.] wait  [l] lemon"),
-    (1, "wddwdw.ds.a", "[again] [quit]"),
+    (1, "wddwdw.ds.a", "[undo] [again] [quit]"),
   )
   var session = opened_with(u64(seed), keys)
   expect session.respond("help") == prose.rules() + commands + [moves]
@@ -157,7 +157,7 @@ test "a coat that sets the sauce and seals you in doesn't send you to the spoon"
     "You coat g3. It pales, and goes on watching.",
     "The last wet thread to the spoon closes. You beat every one of these walls,",
     "and they will keep you company. You are SEALED IN.",
-    "[again] [quit]",
+    "[undo] [again] [quit]",
   ]
   expect screen[6].ends_with("sauce    SET")
 }
@@ -169,7 +169,7 @@ test "a coat that sets the sauce and spends you doesn't send you to the spoon" {
   expect screen[10..] == [
     "You coat t3. It pales, and goes on watching. H5 lands without a sound.",
     "There is none of you left to be anywhere in particular. You are SPENT.",
-    "[again] [quit]",
+    "[undo] [again] [quit]",
   ]
   expect screen[6].ends_with("sauce    SET")
 }
@@ -383,6 +383,7 @@ fn creatures_shown(session: Session) -> Text {
 // Deals a bowl and plays these keys, one to a line.
 fn opened_with(seed: u64, keys: Str) -> Session {
   var session = Session.new(bowl.deal(seed))
+  _ = session.greeting()
   for key in keys.chars { _ = session.respond("{key}") }
   session
 }
@@ -488,4 +489,121 @@ test "a seed's pours are the ones that it has always had, to the end of a game" 
       "28 T5 (3, 6), 30 G5 (6, 3), 40 g3 (1, 2), 49 u3 (5, 3), 58 g2 (4, 1), 66 U6 (9, 1)",
       "78 M6 (11, 3), 80 u3 (11, 0), 82 u3 (2, 3), 91 H4 (3, 6), 101 u3 (5, 5), 110 B5 (0, 3)",
     ].join(", ")
+}
+
+const too_few_moves = "There aren't that many moves to take back."
+
+test "undo's count is digits after spaces, and at least 1" {
+  expect parse("undo") == :undo(1) and parse("undo ") == :undo(1)
+  expect parse(" UNDO  2 ") == :undo(2) and parse("undo {"0".repeat(30)}12") == :undo(12)
+
+  slip = each(
+    "undo 0",
+    "undo 00",
+    "undo x",
+    "undo2",
+    "undo -1",
+    "undo +1",
+    "undo 1 2",
+    "undo 1.",
+    "undo\t1",
+    "undo \t1",
+    "undo ٢",
+    "undo 99999999999999999999999x",
+    "und",
+    "u",
+    "undo undo",
+  )
+  expect parse(slip) is none
+}
+
+test "the commands end with undo, in the greeting and in help" {
+  var session = first_draft(1)
+  line = "  undo  take back a move    undo 5  take back five"
+  expect session.greeting().has(line)
+  expect session.respond("help").last_items(2) == [line, session.prompt()]
+}
+
+test "undo shows the bowl as it was, with its pour, and says how many moves it took back" {
+  var session = opened_with(7, "l..")
+  expect session.respond("undo")[10..] == ["You take back 1 move.", session.prompt()]
+  expect session.game == opened_with(7, "l.").game
+
+  screen = session.respond("undo 2")
+  expect screen[1..10] == view.bowl(opened_with(7, "").game)
+  expect screen[10..] == [
+    "You take back 2 moves.",
+    "A shadow overhead: b2 will land on the ! after your next move.",
+    "[w] step  [a] step  [s] step  [d] step  [.] wait  [l] lemon",
+  ]
+}
+
+test "a move is one turn, however it was typed, and one that wasn't played isn't a move" {
+  expect after(["wa", "undo"]).game == after(["w"]).game
+  expect after(["lemon", "wait", "look", "xyz", "undo"]).game == after(["l"]).game
+  expect after(["........", "undo"]).game == after([".."]).game
+  expect after(["w", "w", "w", "w", "undo"]).game == after(["w", "w"]).game
+}
+
+test "undoing more moves than there are changes nothing, and those before again are gone" {
+  var session = after(["l", "w", "again", "."])
+  before = session
+  line = each("undo 2", "undo 9223372036854775808", "undo 99999999999999999999999")
+  expect session.respond(line) == [too_few_moves, before.prompt()] and session == before
+
+  _ = session.respond(each("undo", "again"))
+  expect session.respond("undo")[0] == too_few_moves
+}
+
+test "undo works after every ending" {
+  (seed, keys, ending) = each(
+    (1, "wddwdw.ds.a", Ending.sealed),
+    (2, "dasssddwda.ddwwwwsaa.d.", Ending.broke),
+    (7, ".........................", Ending.spent),
+    (
+      943,
+      "aa.sa.daddwwadd.wwawaadadawsd...wwwss.sasasawadawwsw.daaa.aawwawaassaaaawwaawwdawws",
+      Ending.escaped,
+    ),
+  )
+  var session = opened_with(u64(seed), keys)
+  expect session.game.ending == ending and session.prompt() == "[undo] [again] [quit]"
+
+  _ = session.respond("undo")
+  expect session == opened_with(u64(seed), keys[..keys.size - 1])
+}
+
+test "the notebook keeps its notes through an undo, and they aren't shown again" {
+  var session = opened_with(8, "sssasaa...w.")
+  notes = session.respond("notes").filter(line => line.contains("Gutta"))
+  expect not session.respond(each("undo 3", "undo 12")).join(" ").contains("Gutta")
+  expect notes.size == 2
+    and session.respond("notes").filter(line => line.contains("Gutta")) == notes
+}
+
+type Step = press(Key) | run(Key, Key, Key) | undo(u8)
+
+test "undo matches a model that keeps a copy of each turn's game" (seed: u8, steps: List<Step>) {
+  var session = first_draft(seed)
+  var games: List<Game> = [session.game]
+  for step in steps {
+    keys: List<Key> = match step {
+      :press(key) => [key]
+      :run(first, second, third) => [first, second, third]
+      :undo(number) => {
+        count = Int(number) % 4 + 1
+        _ = session.respond("undo {count}")
+        if count < games.size { games.truncate(games.size - count) }
+        []
+      }
+    }
+
+    turn = session.game.turn
+    _ = session.respond(keys.map(key => "{key.letter}").join(""))
+    for key in keys[..session.game.turn - turn] {
+      games.push(games[games.size - 1].after(key.move) else panic("a refused move was played"))
+    }
+
+    expect games.last() == session.game
+  }
 }
