@@ -63,7 +63,9 @@ pub const shut_in = "The walls leave you only the spoon, too soon. You could sta
 
 pub const unknown_word = "The bowl doesn't know that word. Try w, a, s, d, ., l or help."
 
-pub const no_hint = "The naturalist can see no way out from here, but has been wrong before."
+pub fn hint_to_undo(count: Int) -> Text {
+  "The naturalist can see no way out from here, but can if you undo {count}."
+}
 
 pub table refusal(reason: Refusal) -> Str {
   :game_over      => "This bowl is finished."

@@ -276,10 +276,27 @@ fn needs_a_look(game: Game, move: Move) -> Bool {
 const hint_beam_width = 100
 
 fn Session.hint(edit self) -> Text {
-  if @game.ending is not none { return prose.refusal(:game_over) }
-  if @plan.is_empty() { @plan = search.winning_moves(@game, hint_beam_width) else [] }
-  move = @plan.first() else return prose.no_hint
+  if @game.ending is some(:escaped) { return prose.refusal(:game_over) }
+  move = @find_way_out() else return prose.hint_to_undo(@moves_since_way_out())
   prose.hint(key_for(move).letter, @plan.size)
+}
+
+// Returns the plan's first move, after searching for a plan if there isn't one.
+fn Session.find_way_out(edit self) -> Move? {
+  if @plan.is_empty() { @plan = search.winning_moves(@game, hint_beam_width) else [] }
+  @plan.first()
+}
+
+// Every turn has to be tried in order, since the search can miss a win at one turn and find it at
+// the next.
+fn Session.moves_since_way_out(self) -> MoveCount {
+  var earlier = copy self
+  for count in 1..=@game.turn {
+    earlier.go_back_to(@game.turn - count)
+    if earlier.find_way_out() is not none { return count }
+  }
+
+  panic("every bowl has a way out from its first turn")
 }
 
 fn Session.screen(edit self, story: [Text]) -> List<Text> {

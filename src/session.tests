@@ -350,12 +350,71 @@ test "following the hints wins: from the start, after a restart, and after going
 }
 
 test "a hint admits it when it finds nothing" {
+  set_time_limit(120s)
   var session = first_draft(1)
   while session.game.yolk > 5 and session.game.after(:wait)?.ending is none {
     _ = session.respond(".")
   }
 
-  expect session.respond("hint")[0] == prose.no_hint
+  expect session.hinted() == undo_hint(8)
+}
+
+fn Session.hinted(edit self) -> Text { @respond("hint")[0] }
+
+fn undo_hint(count: Int) -> Text {
+  "The naturalist can see no way out from here, but can if you undo {count}."
+}
+
+test "a hint says how far to go back when you're shut in" {
+  var session = opened_with(8, "sssasaa...w.d")
+  expect session.respond("hint") == [undo_hint(2), "[.] wait  [l] lemon"]
+
+  _ = session.respond("undo")
+  expect session.hinted() == undo_hint(1)
+
+  _ = session.respond("undo 12")
+  expect session.hinted() == "The naturalist whispers: try [s]. I know a way out in 163 turns."
+}
+
+test "a hint says how far to go back when you've lost" {
+  set_time_limit(120s)
+  var session = opened_with(7, ".".repeat(25))
+  expect session.respond("hint") == [undo_hint(10), "[undo] [again] [quit]"]
+
+  _ = session.respond("undo")
+  expect session.hinted() == undo_hint(9)
+
+  _ = session.respond("undo 9")
+  expect session.hinted() == "The naturalist whispers: try [a]. I know a way out in 147 turns."
+}
+
+test "the undo that a hint names is the fewest that gets a move named, and the hints then win" {
+  set_time_limit(120s)
+  (seed, keys) = each((1, "wddwdw.ds.a"), (2, "dasssddwda.ddwwwwsaa.d."), (8, "sssasaa...w.dl"))
+  var session = opened_with(u64(seed), keys)
+  before = session
+  hint = session.hinted()
+  expect session == before
+
+  while not session.hinted().contains("try [") { _ = session.respond("undo") }
+  expect hint == undo_hint(keys.size - session.game.turn)
+
+  follow_hints(edit session)
+  expect session.game.ending == :escaped
+}
+
+test "going back onto the first turn's way out gets its hints again" {
+  var session = opened_with(7, "aaad.sadddd")
+  before = session
+  for line in ["l", "hint", ".", "undo 2"] { _ = session.respond(line) }
+  expect session.plan == before.plan
+  expect session.hinted() == "The naturalist whispers: try [s]. I know a way out in 130 turns."
+}
+
+test "a way out that was found for a move isn't offered once that move is taken back" {
+  var session = opened_with(7, "..w"), typed = opened_with(7, "..")
+  for line in ["hint", "undo"] { _ = session.respond(line) }
+  expect session.hinted() == typed.hinted() and session == typed
 }
 
 test "you're told once there's too little yolk to win" {
