@@ -334,6 +334,12 @@ pub fn Game.play(edit self, move: Move) -> List<Event> {
     }
   }
 
+  // Only a coat adds to the oil in walls, and by three at most.
+  claim if succeeds {
+    oil_in_walls(@mixture)
+      <= oil_in_walls(old @mixture) + (if (old self).action_for(move) is :coat(_) { 3 } else { 0 })
+  }
+
   // The only new oil is the pour that was announced, which lands where it said, unless you left.
   claim if succeeds {
     if old @announced is some(pour) and @you != @spoon {
@@ -411,6 +417,7 @@ pub fn Game.play(edit self, move: Move) -> List<Event> {
   }
 
   spec acted = @mixture
+  prove oil_in_walls(acted) <= oil_in_walls(old @mixture) + (if action is :coat(_) { 3 } else { 0 })
   if action is :escape {
     @announced = none
   } else {
@@ -423,7 +430,7 @@ pub fn Game.play(edit self, move: Move) -> List<Event> {
   }
 
   prove same_obstacles(@mixture, acted)
-  prove has_set(@mixture) == has_set(acted)
+  prove oil_in_walls(@mixture) == oil_in_walls(acted)
 
   prove if move is :squeeze or old @hold > 0 { is_still(old self, action, self) }
 
@@ -448,5 +455,13 @@ pub proof fn only_a_coat_shuts_you_in(game: Game, move: Move) {
   require is_playable(game) and not has_only_spoon(game)
   claim if game.after(move) is some(next) and has_only_spoon(next) {
     game.action_for(move) is :coat(_)
+  }
+}
+
+// Once there's too little yolk there always will be, and you can't escape, so a search may give up.
+pub proof fn too_little_yolk_never_wins(game: Game, move: Move) {
+  require is_playable(game) and not game.has_yolk_to_set()
+  claim if game.after(move) is some(next) {
+    not next.has_yolk_to_set() and next.ending is not some(:escaped)
   }
 }

@@ -2,9 +2,11 @@
 // written out, so that a slip in one of the code's constants can't change the rule too.
 part of game
 
-spec fn has_set(mixture: Mixture) -> Bool {
-  mixture.tiles.sum(tile => if tile is :wall(oil) { oil } else { 0 }) >= 60
+spec fn oil_in_walls(mixture: Mixture) -> Int {
+  mixture.tiles.sum(tile => if tile is :wall(oil) { oil } else { 0 })
 }
+
+spec fn has_set(mixture: Mixture) -> Bool { oil_in_walls(mixture) >= 60 }
 
 spec fn aims_at(game: Game, move: Move, cell: Cell) -> Bool {
   move is :go(direction) and grid.neighbor(game.you, direction) == cell

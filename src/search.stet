@@ -49,6 +49,10 @@ fn most_promising(take lines: List<Line>, beam_width: Size) -> List<Line> {
 
 // `beam_width` is how many games are kept after each turn.
 pub fn winning_moves(start: Game, beam_width: Size) -> List<Move>? {
+  // A hint may ask about a hundred such turns in a row. Only the start is tested, since dropping
+  // such lines from the beam would change which others it keeps, and so which bowls are dealt.
+  if not start.has_yolk_to_set() { return none }
+
   var beam: List<Line> = [Line { game: start, moves: [], promise: 0 }]
   for _ in 0..longest_search {
     var next = List<Line>()

@@ -19,3 +19,9 @@ test "it finds nothing once the game is lost" {
   while game.ending is none { _ = game.play(:wait) }
   expect winning_moves(game, beam_width: 24) is none
 }
+
+test "it finds nothing once there's too little yolk to set the sauce" {
+  var game = Game.new(Jug { seed: 0 })
+  while game.has_yolk_to_set() { _ = game.play(:wait) }
+  expect game.ending is none and winning_moves(game, beam_width: 100) is none
+}
