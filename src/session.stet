@@ -2,23 +2,11 @@
 import ./bowl { Bowl }
 import ./game { Event, Game, Move, has_only_spoon }
 import ./jug { Jug }
+import ./notation { Key, key_for, parse_moves }
 import ./prose
 import ./search
 import ./species { Species }
 import ./view
-
-table Key | letter: Char | move: Move {
-  up      | 'w'          | :go(:up)
-  left    | 'a'          | :go(:left)
-  down    | 's'          | :go(:down)
-  right   | 'd'          | :go(:right)
-  wait    | '.'          | :wait
-  squeeze | 'l'          | :squeeze
-}
-
-fn key_for(move: Move) -> Key {
-  Key.all.first_where(key => key.move == move) else panic("every move has a key")
-}
 
 type MoveCount = Int where it >= 1
 type Command = moves(List<Move>) | undo(MoveCount) | look | hint | notes | help | again | quit
@@ -51,17 +39,6 @@ fn parse(line: Str) -> Command? {
 // A count that's too large to hold is still a count, and more than any game's moves.
 fn parse_count(text: Str) -> MoveCount? {
   MoveCount.of(try text.trim_chars(" ").bytes.parse_size_clamped(10))
-}
-
-fn parse_moves(text: Str) -> List<Move>? {
-  var moves = List<Move>()
-  for letter in text.chars {
-    if letter != ' ' {
-      moves.push((try Key.all.first_where(key => key.letter == letter)).move)
-    }
-  }
-
-  moves
 }
 
 const commands: List<Text> = [
