@@ -54,6 +54,8 @@ pub fn hint(key: Char, turns: Int) -> Text {
 
 pub fn taken_back(count: Int) -> Text { "You take back {count.with_noun("move", "moves")}." }
 
+pub fn back_at(turn: Int) -> Text { "You are back at turn {turn}." }
+
 pub const too_few_moves = "There aren't that many moves to take back."
 
 pub const too_little_yolk =

@@ -75,6 +75,19 @@ pub fn Session.new(bowl: Bowl) -> Session {
   Session { game: Game.new(bowl.jug), solution: bowl.solution, plan: bowl.solution }
 }
 
+// Returns none if the rules refuse one of the moves.
+pub fn Session.resume(bowl: Bowl, moves: [Move]) -> Session? {
+  claim if result is some(session) { session.game.jug == bowl.jug and session.moves == moves }
+
+  var session = Session.new(bowl)
+  for move in moves {
+    if session.game.announced is some(pour) { _ = session.met.push_unique(pour.drop.species) }
+    _ = session.play_turn(move) catch _ { return none }
+  }
+
+  session
+}
+
 // The lines announce the pour that's coming, if there is one.
 spec fn announces(lines: [Text], game: Game) -> Bool {
   if game.ending is none and game.announced is some(pour) { lines.has(prose.announcement(pour)) }
@@ -96,7 +109,8 @@ pub fn Session.greeting(edit self) -> List<Text> {
   claim result.last() == @prompt()
 
   title: List<Text> = ["THE THICKENING", ""]
-  title + prose.wrapped(prose.opening) + [""] + prose.rules() + commands + @screen([])
+  story: List<Text> = if @game.turn > 0 { [prose.back_at(@game.turn)] } else { [] }
+  title + prose.wrapped(prose.opening) + [""] + prose.rules() + commands + @screen(story)
 }
 
 pub fn Session.respond(edit self, line: Str) -> List<Text> {

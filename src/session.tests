@@ -666,3 +666,48 @@ test "undo matches a model that keeps a copy of each turn's game" (seed: u8, ste
     expect games.last() == session.game
   }
 }
+
+fn resumed(seed: u64, keys: Str) -> Session? {
+  Session.resume(bowl.deal(seed), try parse_moves(keys))
+}
+
+test "a resumed game is the one that was typed, with the same notebook and hints" {
+  (seed, keys) = each((7, "alwd..."), (7, "aaad.sadddd"), (8, "sssasaa.."), (1, "wddwdw.ds.a"))
+  var session = resumed(u64(seed), keys) else panic("refused")
+  expect session.greeting().has("You are back at turn {keys.size}.")
+  expect session == opened_with(u64(seed), keys)
+}
+
+test "a game that's resumed at turn 0 is greeted as a new one is" {
+  var session = resumed(7, "") else panic("refused")
+  greeting = session.greeting().join(" ")
+  expect not greeting.contains("You are back") and greeting.contains("the Common Bead")
+}
+
+test "a resumed game shows a note only for a species that's first announced on that turn" {
+  (keys, notes) = each(("sss", 0), ("sssasaa..", 1), ("sssasaa...", 0), ("sssasaa...w.d", 0))
+  var session = resumed(8, keys) else panic("refused")
+  expect session.greeting().count(line => line.contains("Gutta")) == notes
+  expect not session.respond("undo {keys.size}").join(" ").contains("Gutta")
+  expect session.game.turn == 0
+}
+
+test "a game that was won resumes, and can be gone back into" {
+  keys = "aaad.saddddsaw.awddddsdwaa.wd.ddwdssa.dwa....sdwaawaa.sa.....sssaasw..dddd.wwwad.asaaaaawadasddd.sdadasss..w.wswaa.wsaaaaaadawaaawwwdddsdaasa"
+  var session = resumed(7, keys) else panic("refused")
+  expect session.greeting().last_items(4) == [
+    "You are back at turn 141.",
+    "The spoon lifts, and you with it. Below, every wall turns to watch you go. You",
+    "ESCAPED in 141 turns, with 15 yolk left.",
+    "[undo] [again] [quit]",
+  ]
+  expect session.hinted() == "This bowl is finished."
+  expect session.met == [:bead, :usher, :tippler, :huddler, :glint, :mope]
+
+  _ = session.respond("undo 100")
+  expect session.hinted() == "The naturalist whispers: try [.]. I know a way out in 100 turns."
+}
+
+test "a game doesn't resume with a move that the rules refuse, even after its ending" {
+  expect resumed(7, each("wwww", "wwwws", "lll", "..........................")) is none
+}
