@@ -1,15 +1,18 @@
-// Reads the player's lines, and prints the session's answers.
+// Reads the player's lines, prints the session's answers, and keeps the game in a file if asked to.
 import cli
+import error
 import io
 import ./bowl
+import ./saved_game { SavedGame }
 import ./session { Session }
 
 // A text-map dungeon inside a bowl of mayonnaise.
 data Options {
-  seed: u64?,  // which bowl to play; without it, one is picked for you
+  seed: u64?,       // which bowl to play; without it, one is picked for you
+  save: cli.File?,  // keep the game in FILE, and resume it if FILE exists
 }
 
-Options is cli.Cli { seed as "SEED" }
+Options is cli.Cli { seed as "SEED", save as "--save FILE" }
 
 // Picked seeds are short, so that they're easy to pass on.
 const picked_seeds = 100_000
@@ -18,17 +21,60 @@ fn print(lines: [Text]) {
   for line in lines { Console.print(line) }
 }
 
-fn main() -> u8 {
-  options = cli.read<Options>("thickening") catch e { return cli.report(e) }
-  seed = options.seed else u64(Random.below(picked_seeds))
-  var session = Session.new(bowl.deal(seed))
-  print(session.greeting())
+data Sitting { seed: u64, session: Session }
 
-  var input = io.stdin()
-  while not session.has_quit {
-    line = input.read_line() catch e { return io.report(1, "thickening: {e}") }
-    print(session.respond((line else break).utf8_lossy()))
+// Returns none if there's no such file, and fails if the file is refused.
+fn resume(file: cli.File, given_seed: u64?) -> Sitting? {
+  contents = io.read(file.path()) catch io.Error { reason: :missing, .. } { return none }
+  saved = saved_game.parse(contents) else fail error.other("{file}: it isn't a saved game")
+  if given_seed is some(seed) and seed != saved.seed {
+    fail error.other("{file}: it holds bowl {saved.seed}, not bowl {seed}")
   }
 
+  session = Session.resume(bowl.deal(saved.seed), saved.moves)
+    else fail error.other("{file}: it has a move that the rules refuse")
+  Sitting { seed: saved.seed, session }
+}
+
+fn start(options: Options) -> Sitting {
+  if options.save is some(file) and resume(file, options.seed) is some(sitting) { return sitting }
+  seed = options.seed else u64(Random.below(picked_seeds))
+  Sitting { seed, session: Session.new(bowl.deal(seed)) }
+}
+
+fn Sitting.save(self, file: cli.File) {
+  io.save(file.path(), SavedGame { seed: @seed, moves: @session.moves }.contents())
+}
+
+fn play(options: Options) {
+  // Without --save, no file is touched.
+  claim if options.save is none { io.read never called and io.save never called }
+
+  // A refused file is never changed.
+  claim before io.save(_, _, _) { start returned _ }
+
+  // Nothing more is shown once a save has failed.
+  claim before print(_) { io.save never failed }
+
+  var sitting = start(options)
+  if options.save is some(file) { sitting.save(file) }
+  print(sitting.session.greeting())
+
+  var input = io.stdin()
+  while not sitting.session.has_quit {
+    line = input.read_line() else break
+    moves_before = copy sitting.session.moves
+    answer = sitting.session.respond(line.utf8_lossy())
+    if options.save is some(file) and sitting.session.moves != moves_before { sitting.save(file) }
+    print(answer)
+  }
+}
+
+// A file is only ever read whole, or replaced whole.
+claim never uses files except [io.read, io.save, io.stdin, io.Reader.read_line]
+
+fn main() -> u8 {
+  options = cli.read<Options>("thickening") catch e { return cli.report(e) }
+  play(options) catch e { return io.report(1, "thickening: {e}") }
   0
 }

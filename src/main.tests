@@ -1,5 +1,8 @@
 // These tests run the real main on a simulated machine.
-import server/scenarios { run_command }
+import server/scenarios {
+  CommandResult, HostProcess, becomes_true, read_file, run_command, set_disk_fault, start_command,
+  write_file,
+}
 
 fn with_game(scene: fn()) { scenarios.run(main, autostart: false, scene) }
 
@@ -20,5 +23,144 @@ test "nothing is read after quit" with scenarios {
 test "a seed has to be a whole number" with scenarios {
   with_game(() => {
     expect run_command(each("egg", "-1", "18446744073709551616", "1 2")).exit_code == 2
+  })
+}
+
+fn is_refusal(run: CommandResult, file: Str) -> Bool {
+  run.exit_code == 1 and run.stdout == "" and run.stderr.contains(file)
+}
+
+// Types a line, and waits for its answer.
+fn say(player: HostProcess, line: Str) {
+  shown = player.stdout().size
+  player.type_text("{line}\n")
+  expect becomes_true(1s, () => player.stdout().size > shown)
+}
+
+fn greeted(arguments: Str) -> HostProcess {
+  player = start_command(arguments)
+  expect becomes_true(1s, () => player.stdout().contains("[.] wait"))
+  player
+}
+
+test "a saved game resumes without its seed, and undo reaches its first turn" with scenarios {
+  with_game(() => {
+    input = "a\nl\nwwww\nundo\nd\n.\n.\n.\n"
+    expect run_command("--save game.txt 7", input) == run_command("7", input)
+    expect read_file("game.txt") == "bowl 7\nalwd...\n"
+
+    later = run_command("--save game.txt", input: "notes\nundo 6\nhint\nundo\nundo\nquit\n")
+    expect later.exit_code == 0 and later.stdout.count("Gutta") == 1
+    for line in [
+      "You are back at turn 7.",
+      "You take back 6 moves.",
+      "The naturalist whispers: try [a]. I know a way out in 140 turns.",
+      "You take back 1 move.",
+      "There aren't that many moves to take back.",
+    ] {
+      expect later.stdout.lines().has(line)
+    }
+
+    expect read_file("game.txt") == "bowl 7\n\n"
+  })
+}
+
+test "a bowl that was picked for you is the one that you come back to" with scenarios {
+  with_game(() => {
+    first = run_command("--save game.txt")
+    expect first.exit_code == 0 and run_command("--save game.txt") == first
+  })
+}
+
+test "the file has the remaining moves by the time of each answer" with scenarios {
+  with_game(() => {
+    player = greeted("1 --save game.txt")
+    expect read_file("game.txt") == "bowl 1\n\n"
+
+    keys = "wddwdw.ds.a"
+    for turn in 1..=keys.size {
+      say(player, keys[turn - 1..turn])
+      expect read_file("game.txt") == "bowl 1\n{keys[..turn]}\n"
+    }
+
+    expect player.stdout().contains("SEALED IN")
+    for (line, left) in [
+      ("w", keys),
+      ("undo 8", "wdd"),
+      ("again", ""),
+      ("LEMON", "l"),
+      ("quit", "l"),
+    ] {
+      say(player, line)
+      expect read_file("game.txt") == "bowl 1\n{left}\n"
+    }
+
+    expect player.wait_for_exit(1s) == 0
+  })
+}
+
+test "a refused file is named, and left as it was" with scenarios {
+  (seed, contents) = each(
+    ("", ""),
+    ("7", "bowl 7\nal"),
+    ("", "bowl 7\nwwww\n"),
+    ("", "bowl 1\nwddwdw.ds.a.\n"),
+    ("8", "bowl 7\nalwd...\n"),
+    ("72057594037927943", "bowl 7\n\n"),  // These two seeds share a bowl.
+  )
+  with_game(() => {
+    write_file("bad.txt", contents)
+    expect is_refusal(run_command("--save bad.txt {seed}", input: "s\n"), "bad.txt")
+    expect read_file("bad.txt") == contents
+  })
+}
+
+test "a file that can't be read or made is an error" with scenarios {
+  file = each("games", "games/one/two", "nowhere/one")
+  with_game(() => {
+    write_file("games/one", "")
+    expect is_refusal(run_command("--save {file} 1", input: "s\n"), file)
+  })
+}
+
+test "a bowl that can't be saved isn't shown" with scenarios {
+  line = each("d", "undo", "again")
+  with_game(() => {
+    player = greeted("--save game.txt 1")
+    say(player, "w")
+    set_disk_fault(:full)
+    for harmless in ["look", "xyz", "undo 2"] { say(player, harmless) }
+
+    shown = player.stdout()
+    player.type_text("{line}\n")
+    expect player.wait_for_exit(1s) == 1
+    expect player.stdout() == shown and player.stderr().contains("game.txt")
+    expect read_file("game.txt") == "bowl 1\nw\n"
+  })
+}
+
+test "whatever fails, the file has a whole game that's no older than the last one shown"
+    with scenarios {
+  set_time_limit(120s)
+  games = ["w", "wd", "wdd", "w", "wl", ""].map(keys => "bowl 1\n{keys}\n")
+  with_game(() => {
+    _ = run_command("--save game.txt 1", input: "w\n")
+    run = simulate(() => run_command("--save game.txt", input: "d\nd\nundo 2\nl\nagain\n"))
+
+    // The game after the last one shown may have been saved already.
+    shown = run.stdout.count("turn     ")
+    expect read_file("game.txt") is some(kept)
+      and games.first_items(shown + 1)[max(shown - 1, 0)..].has(kept)
+  })
+}
+
+test "two runs on one file leave the whole game of the one that wrote last" with scenarios {
+  with_game(() => {
+    first = greeted("--save game.txt 1")
+    second = greeted("--save game.txt")
+    first.type_text("w\nd\nquit\n")
+    second.type_text("s\na\nquit\n")
+    expect first.wait_for_exit(1s) == 0 and second.wait_for_exit(1s) == 0
+    expect read_file("game.txt") is some("bowl 1\nwd\n" | "bowl 1\nsa\n")
   })
 }
