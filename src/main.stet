@@ -25,7 +25,11 @@ data Sitting { seed: u64, session: Session }
 
 // Returns none if there's no such file, and fails if the file is refused.
 fn resume(file: cli.File, given_seed: u64?) -> Sitting? {
-  contents = io.read(file.path()) catch io.Error { reason: :missing, .. } { return none }
+  // Reading a pipe or a device might never end.
+  stat = try io.stat(file.path())
+  if stat.kind is not :file { fail io.error(file.path(), :not_file) }
+
+  contents = io.read(file.path())
   saved = saved_game.parse(contents) else fail error.other("{file}: it isn't a saved game")
   if given_seed is some(seed) and seed != saved.seed {
     fail error.other("{file}: it holds bowl {saved.seed}, not bowl {seed}")
@@ -48,7 +52,9 @@ fn Sitting.save(self, file: cli.File) {
 
 fn play(options: Options) {
   // Without --save, no file is touched.
-  claim if options.save is none { io.read never called and io.save never called }
+  claim if options.save is none {
+    io.stat never called and io.read never called and io.save never called
+  }
 
   // A refused file is never changed.
   claim before io.save(_, _, _) { start returned _ }
@@ -71,7 +77,7 @@ fn play(options: Options) {
 }
 
 // A file is only ever read whole, or replaced whole.
-claim never uses files except [io.read, io.save, io.stdin, io.Reader.read_line]
+claim never uses files except [io.stat, io.read, io.save, io.stdin, io.Reader.read_line]
 
 fn main() -> u8 {
   options = cli.read<Options>("thickening") catch e { return cli.report(e) }
