@@ -2,10 +2,85 @@
 """Runs the built program on real files, for what the simulated machine can't show."""
 import os
 import pathlib
+import random
+import re
 import subprocess
 import tempfile
 
 PROGRAM = os.environ["PROGRAM"]
+
+
+# Bowl 5, spoiled early and dragged out for 178 turns.
+LONG_LOSS = (
+    "...............dwwassdaaaaaaaaaaasaaaaaaaaaaaaaalww.dlwwdwwdwwa.wswds.assaada.aaw.ws.aaaa"
+    "swdddawsadwsd.waaawawdswdd.wsad.adadddaaadaa.wddw..saadaddwsadwddddsadadaa.d.dw..sadadaad"
+)
+
+
+class Player(subprocess.Popen):
+    def __init__(self, *arguments):
+        super().__init__(
+            [PROGRAM, *arguments], stdin=subprocess.PIPE, stdout=subprocess.PIPE, text=True
+        )
+        self.read_answer()
+
+    def read_answer(self):
+        self.answer = ""
+        while line := self.stdout.readline():
+            self.answer += line
+            if line.startswith("["):
+                return self.answer
+        raise AssertionError(f"{self.args} ended with no prompt")
+
+    def say(self, line):
+        print(line, file=self.stdin, flush=True)
+        return self.read_answer()
+
+    def keys(self):
+        return re.findall(r"\[(.)\] ", self.answer.splitlines()[-1])
+
+    def bowl(self):
+        """Returns the last answer's map, gauges, announcement and list of moves."""
+        lines = self.answer[self.answer.index("____") :].splitlines()
+        return lines[:9] + [line for line in lines if line.startswith(("A shadow", "["))]
+
+
+def check_hint_leads_to_win(player):
+    count = re.search(r"can if you undo (\d+)\.", player.say("hint"))[1]
+    player.say(f"undo {count}")
+    while player.keys():
+        player.say(re.search(r"try \[(.)\]", player.say("hint"))[1])
+    assert "ESCAPED" in player.answer, player.answer
+
+
+def check_lost_game(file, seed):
+    """Loses at random, with some undos, is killed, and comes back to win."""
+    dice = random.Random(seed)
+    with Player("--save", file, str(seed)) as player:
+        moves, bowls = "", [player.bowl()]
+        while player.keys():
+            if moves and dice.random() < 0.15:
+                count = dice.randint(1, min(len(moves), 4))
+                moves, bowls = moves[:-count], bowls[:-count]
+                player.say(f"undo {count}")
+                assert player.bowl() == bowls[-1], player.answer
+            else:
+                moves += dice.choice(player.keys())
+                player.say(moves[-1])
+                bowls.append(player.bowl())
+            assert file.read_text() == f"bowl {seed}\n{moves}\n"
+        player.kill()
+
+    with Player("--save", file) as player:
+        assert player.bowl() == bowls[-1], player.answer
+        check_hint_leads_to_win(player)
+
+
+def check_long_loss(file):
+    file.write_text(f"bowl 5\n{LONG_LOSS}\n")
+    with Player("--save", file) as player:
+        assert "undo 165." in player.say("hint")
+        check_hint_leads_to_win(player)
 
 
 def check_refused(file):
@@ -26,3 +101,6 @@ def check_odd_files(folder):
 
 with tempfile.TemporaryDirectory() as scratch:
     check_odd_files(pathlib.Path(scratch))
+    check_long_loss(pathlib.Path(scratch, "long"))
+    for number in [*range(10), 2**64 - 1]:
+        check_lost_game(pathlib.Path(scratch, str(number)), number)
