@@ -57,7 +57,7 @@ fn play(options: Options) {
   }
 
   // A refused file is never changed.
-  claim before io.save(_, _, _) { start returned _ }
+  claim before io.save(_, _, _) { start returned _ and resume never failed }
 
   // Nothing more is shown once a save has failed.
   claim before print(_) { io.save never failed }
