@@ -4,8 +4,10 @@ A text-map dungeon inside a bowl of mayonnaise. You are a speck of yolk, and oil
 from above. Every creature that you subdue becomes a wall, so winning slowly closes the way out.
 
     stet build
-    tmp/main        # a bowl picked for you
-    tmp/main 7      # bowl 7, which is the same every time
+    tmp/main                    # a bowl picked for you
+    tmp/main 7                  # bowl 7, which is the same every time
+    tmp/main --save game.txt 7  # the same, kept in game.txt
+    tmp/main --save game.txt    # come back to it
 
 Seeds that are a multiple of 2^56 apart, such as 7 and 72057594037927943, share a bowl.
 
@@ -43,20 +45,35 @@ beside you drinks your yolk.
 | `w`, `a`, `s` or `d` | Go up, left, down or right. A line such as `ddw` stops early when something needs your eye. |
 | `.` | Wait. |
 | `l` | Squeeze one of your two wedges of lemon. All oil holds still for three moves, even oil that lands in that time, and your cell turns sour. |
-| `hint` | Ask for a move that leads to a win. Following every hint from the start always wins. |
+| `undo` or `undo 5` | Take back your last move, or your last five, even after an ending. A move is one turn, however it was typed. |
+| `hint` | Ask for a move that leads to a win. Following every hint from the start always wins. If it sees no way out, or you've lost, it says how far to undo, which can take a few seconds. |
 | `notes`, `help`, `again`, `quit` | Reread the naturalist's notes or the rules, restart the bowl, or leave. |
 
 Unless you quit, every answer ends with a list of your moves, which warns of any that would lose at
-once. When the game has ended, the list is `[again] [quit]`.
+once. When the game has ended, the list is `[undo] [again] [quit]`.
 
 The list also warns of a coat that would *shut you in*. That's when the sauce isn't set, and you're
 beside the spoon with a wall or the bowl's side on each of your other three sides. It doesn't end the
 game, but you can never move again, and the screen says so. A larger pocket can be hopeless too, but
 isn't warned of.
 
+## Coming back
+With `--save FILE`, your game is written to FILE before each new bowl is shown. FILE has two lines,
+the bowl and the moves that remain:
+
+    bowl 7
+    alwd...
+
+If FILE exists, that game resumes, even if it has ended, and `undo` reaches back to its first turn.
+FILE is refused, and left as it is, if it can't be read, isn't in exactly that form, has a move that
+the rules refuse, or names another number than a seed that you gave. Then, or if FILE can't be
+written, the program stops with an error and exits with 1. Give each running game its own FILE, since
+the last to write wins.
+
 ## What's proved
 These hold for every turn and every line that the program finishes. That it never crashes partway is
-only tested. The rules of a turn are written out in src/rules.stet.
+only tested. The rules of a turn are written out in src/rules.stet. After `undo` or `again`, they
+hold of the moves that remain.
 
 **Oil**
 - Oil is never lost: the creatures and the walls always add up to all that was poured.
@@ -108,9 +125,21 @@ only tested. The rules of a turn are written out in src/rules.stet.
 - Only a line's first move can cost yolk or lemon, or lose, and if it's refused, the line changes
   nothing. That the later moves are played as typed, and never cut, is only tested.
 - Only the word `quit` quits, and only the word `again` restarts. Any other line that isn't read as
-  moves leaves the game as it was. Reading the moves is only tested.
+  moves or as an `undo` leaves the game as it was. Reading those is only tested.
 - The greeting, and the answer to every line but `quit`, end with the list of moves for the game as
   it then stands. What's in that list is only tested.
+
+**Going back, and coming back**
+- However you came to it, your game is exactly the one that its remaining moves give from the first
+  turn, one move to a turn. The notebook and the hints aren't part of that, and are only tested.
+- A line that's read as `undo N` takes back just your last N moves, or changes nothing if there
+  aren't that many. No other line but `again` gives up a move.
+- A game that resumes has just the moves that were read. That a file is accepted only in the very
+  form that's written is checked on every read. That a good file is accepted, with its own bowl, and
+  that another seed's is refused, are only tested.
+- Without `--save`, no file is read or written. Nothing is written once a file has been refused, and
+  no answer is printed once a save has failed. A file is only written by replacing it whole.
+- With too little yolk to set the sauce, no move can win or mend that, so hints don't search there.
 
 **Checked on every run:** that the bowl can be set and escaped. Before a bowl is served, a search
 finds winning moves, which use no lemon, and they're replayed by the real rules. It's proved that no
@@ -124,4 +153,6 @@ test/known_bowls.txt, and whole games, drafts and servings in the .tests files. 
 after a change to the pours, the oil's steps or the search, players' seeds have changed.
 
 **Only tested:** everything else. That includes when and where pours are aimed, hints, the other
-warnings, and that the screen shows the game truly.
+warnings, and that the screen shows the game truly. It also includes that the `undo` which a hint
+names is the fewest and leads to a win, and that FILE has every move that you've been shown, which
+is tried under kills, power cuts and a failing disk.
