@@ -144,7 +144,7 @@ test "whatever fails, the file has a whole game that's no older than the last on
   set_time_limit(120s)
   games = ["w", "wd", "wdd", "w", "wl", ""].map(keys => "bowl 1\n{keys}\n")
   with_game(() => {
-    _ = run_command("--save game.txt 1", input: "w\n")
+    write_file("game.txt", games[0])
     run = simulate(() => run_command("--save game.txt", input: "d\nd\nundo 2\nl\nagain\n"))
 
     // The game after the last one shown may have been saved already.
