@@ -1,8 +1,9 @@
 # Notes
 
 ## Open questions about the spec
-- Should a second run be refused a FILE that another is still playing? Today it isn't. FILE is always
-  one whole game, that of the run which wrote last, so the other's moves can be lost.
+- Should a large sauce come with more yolk? `--sauce` goes up to 120, but 40 yolk can wall 117 oil at
+  most, and real bowls run out far sooner. Rule 6 outranks that range, so an N for which no win is
+  found in the bowl "can't be used", and is refused.
 
 ## Rules that must always hold
 The rules of play hold of the moves that remain after `undo` or `again`.
@@ -13,8 +14,8 @@ The rules of play hold of the moves that remain after `undo` or `again`.
 4. The sauce breaks when one creature grows past the size that I'm shown, and at no other time.
 5. Every pour is announced a turn ahead, and lands just as it was announced. I'm shown that before I
    type the line on which it lands.
-6. Every seeded bowl can be set and escaped from its first turn, though I can still spoil it. A seed
-   always gives the same bowl.
+6. Every seeded bowl can be set and escaped from its first turn, at any N that it's served with,
+   though I can still spoil it. A seed always gives the same bowl, whatever N is.
 7. Oil takes at most one step for each of mine, toward me, and takes it if it's awake and has one.
    A typing slip costs me nothing.
 8. On the turn of a squeeze and for my next three moves, no oil slides or drinks, whenever it was
@@ -32,10 +33,15 @@ The rules of play hold of the moves that remain after `undo` or `again`.
     I've been shown and haven't given up. A refused FILE is never changed, and without `--save` no
     file is touched.
 16. After the `undo` that a hint names, following every hint wins.
+17. The sauce sets exactly when the oil in walls reaches the number that I'm shown.
+18. At 60, every game prints what it did before `--sauce`, and games saved then still resume.
 
 ## Other rules that a player would notice
 - A turn goes: your move, the oil's moves (nearest first), the pour, and then the ending, if any.
-- The sauce sets at 60 oil in walls, and the pouring goes on after that.
+- The pouring goes on after the sauce has set.
+- The search that decides whether an N can be used can miss a win, so a bowl may refuse one N and
+  take a larger. A bowl that's picked for you is picked without regard to N, and may refuse it too.
+- A `--sauce` outside 10 to 120 exits with 2 before FILE is looked at.
 - A creature that's left beside you stays there and drinks, but only if it was already beside you
   when its move came. Diagonals aren't beside.
 - Creatures meet only by entering the same cell. Ones that are side by side don't merge.
