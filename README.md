@@ -8,6 +8,7 @@ from above. Every creature that you subdue becomes a wall, so winning slowly clo
     tmp/main 7                  # bowl 7, which is the same every time
     tmp/main --save game.txt 7  # the same, kept in game.txt
     tmp/main --save game.txt    # come back to it
+    tmp/main --sauce 20 7       # bowl 7, set at 20 oil in place of 60
 
 Seeds that are a multiple of 2^56 apart, such as 7 and 72057594037927943, share a bowl.
 
@@ -26,6 +27,10 @@ Seeds that are a multiple of 2^56 apart, such as 7 and 72057594037927943, share 
 ## How to play
 Get 60 oil into walls to set the sauce, and then reach the spoon. You lose if one creature grows
 past 9, if your yolk runs out, or if a wall cuts your last way to the spoon.
+
+`--sauce N` sets it at N oil, from 10 to 120, with the same spoon, pours and yolk. If no way is found
+to win the bowl at N, the program says so and exits with 2. Large sauces are mostly refused, and above
+117 always, since the yolk runs out.
 
 | On the map | |
 |-|-|
@@ -64,9 +69,12 @@ the bowl and the moves that remain:
     bowl 7
     alwd...
 
+With a sauce other than 60, the first line is like `bowl 7 sauce 20`.
+
 If FILE exists, that game resumes, even if it has ended, and `undo` reaches back to its first turn.
 FILE is refused, and left as it is, if it can't be read, isn't in exactly that form, has a move that
-the rules refuse, or names another number than a seed that you gave. Then, or if FILE can't be
+the rules refuse, has a sauce that can't be used, or names another seed or sauce than one that you
+gave. Then, or if FILE can't be
 written, the program stops with an error and exits with 1. Give each running game its own FILE, since
 the last to write wins.
 
@@ -104,7 +112,8 @@ hold of the moves that remain.
 - A turn ends with the sauce broken exactly when a creature is larger than 9. Otherwise you're spent
   exactly when you have no yolk, and failing that, sealed in exactly when walls cut every way to the
   spoon.
-- You escape exactly when you step onto the spoon, which you can do just when 60 oil is in walls.
+- You escape exactly when you step onto the spoon, which you can do just when the game's N oil is
+  in walls. No line changes N. That it's the N that you gave and are shown is only tested.
 - No pour is left announced once the game has ended.
 - A turn reports that the sauce has set exactly when it sets it and doesn't lose. Putting that into
   words, and the gauge, are only tested.
@@ -145,7 +154,7 @@ hold of the moves that remain.
 finds winning moves, which use no lemon, and they're replayed by the real rules. It's proved that no
 bowl skips that check, and that the checked bowl is the one that you play, also after `again`. A seed
 has 40 drafts, of which about half pass. If none did, it would get one fixed bowl, which a test shows
-can be won.
+can be won. Another sauce than 60 keeps that bowl, and is checked again.
 
 **A seed's bowl:** the compiler checks that dealing uses nothing but the seed. That a later version
 deals the same bowls is only tested, against recorded ones: the pours of 124 games in

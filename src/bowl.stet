@@ -1,6 +1,6 @@
 // Deals the bowl for a seed. A bowl is only served once a way to win it has been played through.
 import ./game { Game, Move }
-import ./jug { Jug }
+import ./jug { Jug, Sauce }
 import ./search
 
 // Plays the moves by the real rules, and says whether they set the sauce and reach the spoon.
@@ -27,8 +27,10 @@ const draft_count: u8 = 40
 // hold for every seed, though they can't all be tried.
 const house_jug = Jug { seed: 2 }
 
-fn taste(jug: Jug) -> Bowl? {
-  solution = try search.winning_moves(Game.new(jug), beam_width)
+fn taste(jug: Jug, width: Size = beam_width) -> Bowl? {
+  claim if result is some(bowl) { bowl.jug == jug }
+
+  solution = try search.winning_moves(Game.new(jug), width)
   if not is_won_by(jug, solution) { panic("the search's moves don't win") }
   Bowl { jug, solution }
 }
@@ -41,4 +43,20 @@ pub fn deal(seed: u64, drafts: u8 = draft_count) -> Bowl uses nothing {
   }
 
   taste(house_jug) else panic("the house bowl can't be won")
+}
+
+// A seed keeps its draft whatever the sauce, so a search that fails is widened instead.
+const sauce_beam_widths: List<Size> = [beam_width, 100, 400]
+
+// Returns the same bowl for another amount of sauce, or none if no way to win that is found.
+pub fn Bowl.with_sauce(self, sauce: Sauce) -> Bowl? uses nothing {
+  claim if result is some(bowl) { bowl.jug == Jug { ..@jug, sauce } }
+  claim if sauce == @jug.sauce { result == self }
+
+  if sauce == @jug.sauce { return self }
+  for width in sauce_beam_widths {
+    if taste(Jug { ..@jug, sauce }, width) is some(bowl) { return bowl }
+  }
+
+  none
 }

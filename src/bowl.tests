@@ -52,3 +52,7 @@ test "straying from the solution never crashes the game, or puts you in oil" (
 
   expect game.ending is not none
 }
+
+test "a sauce that 40 yolk could never set isn't served" {
+  expect deal(1).with_sauce(each(118, 120)) is none
+}

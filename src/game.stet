@@ -12,8 +12,6 @@ import ./sliding
 // The sauce breaks when a creature is larger than this.
 pub const size_limit = 9
 
-// The sauce is set when this much oil is in walls.
-pub const oil_to_set = 60
 pub const starting_yolk = 40
 pub const starting_lemon = 2
 
@@ -71,14 +69,14 @@ pub fn Game.new(jug: Jug) -> Game {
 }
 
 pub fn Game.is_set(self) -> Bool {
-  claim result == has_set(@mixture)
+  claim result == has_set(@mixture, @jug)
 
-  @mixture.set_oil() >= oil_to_set
+  @mixture.set_oil() >= @jug.sauce
 }
 
 // Each coat takes one yolk, and you need one left over to be anything at all.
 pub fn Game.has_yolk_to_set(self) -> Bool {
-  @mixture.set_oil() + largest_small * (@yolk - 1) >= oil_to_set
+  @mixture.set_oil() + largest_small * (@yolk - 1) >= @jug.sauce
 }
 
 // This is no ending, though all that's left is to wait for one.
@@ -159,7 +157,7 @@ fn Game.act(edit self, action: Action, edit events: List<Event>) {
   }
 
   claim events.has(:set)
-    == ((old events).has(:set) or (not has_set(old @mixture) and has_set(@mixture)))
+    == ((old events).has(:set) or (not has_set(old @mixture, @jug) and has_set(@mixture, @jug)))
 
   match action {
     :step(cell) => @you = cell
@@ -300,7 +298,7 @@ pub fn Game.play(edit self, move: Move) -> List<Event> {
   // A refused move costs nothing.
   claim if fails { self == old self }
 
-  // The pours keep coming from the same jug.
+  // The pours keep coming from the same jug, for the same amount of sauce.
   claim @jug == old @jug
 
   // Yolk only dwindles.
@@ -316,7 +314,8 @@ pub fn Game.play(edit self, move: Move) -> List<Event> {
 
   // A turn sends you to the spoon just when it sets the sauce and you can still go.
   claim if succeeds {
-    result.has(:set) == (not has_set(old @mixture) and has_set(@mixture) and @ending is none)
+    result.has(:set)
+      == (not has_set(old @mixture, @jug) and has_set(@mixture, @jug) and @ending is none)
   }
 
   // A wall is forever.
@@ -374,7 +373,7 @@ pub fn Game.play(edit self, move: Move) -> List<Event> {
   // You escape exactly when you step onto the spoon, and the sauce is then set.
   claim if succeeds and is_playable(old self) {
     (@ending is some(:escaped)) == aims_at(old self, move, @spoon)
-      and if @ending is some(:escaped) { has_set(@mixture) }
+      and if @ending is some(:escaped) { has_set(@mixture, @jug) }
   }
 
   // Oil never slides, spills or lands on you.

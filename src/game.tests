@@ -129,7 +129,7 @@ test "the spoon takes you only once the sauce is set" {
   for _ in 0..2 { _ = game.play(left) }
   expect game.play(left) fails :not_set
 
-  for cell in grid.cells.filter(cell => grid.column(cell) > 2).first_items(oil_to_set - 1) {
+  for cell in grid.cells.filter(cell => grid.column(cell) > 2).first_items(game.jug.sauce - 1) {
     game.mixture.pour(cell, Drop { size: 1 })
     game.mixture.coat(cell)
   }
@@ -152,7 +152,7 @@ test "a coat that sets the sauce is reported so, unless it loses in any of the t
   var game = staged(picture)
   game.yolk = yolk
   for cell in grid.cells.filter(cell => grid.column(cell) > 8) {
-    lacking = oil_to_set - 1 - game.mixture.set_oil()
+    lacking = game.jug.sauce - 1 - game.mixture.set_oil()
     if lacking == 0 { break }
     game.mixture.pour(cell, Drop { size: min(lacking, 3) })
     game.mixture.coat(cell)

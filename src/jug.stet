@@ -5,8 +5,12 @@ import ./grid { Cell }
 import ./mixture { Drop }
 import ./species { Species }
 
-// Each draft of a seed is a different bowl.
-pub data Jug { seed: u64, draft: u8 = 0 }
+// How much oil has to be in walls for the sauce to set.
+pub type Sauce = Int where 10 <= it <= 120
+pub const usual_sauce: Sauce = 60
+
+// Each draft of a seed is a different bowl. `sauce` changes neither its spoon nor its servings.
+pub data Jug { seed: u64, draft: u8 = 0, sauce: Sauce = usual_sauce }
 
 // `aim` is where the cook would like it to land. The next one comes `pause` turns later.
 pub data Serving { drop: Drop, aim: Cell, pause: Int }

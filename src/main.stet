@@ -3,6 +3,7 @@ import cli
 import error
 import io
 import ./bowl
+import ./jug { Sauce, usual_sauce }
 import ./saved_game { SavedGame }
 import ./session { Session }
 
@@ -10,9 +11,10 @@ import ./session { Session }
 data Options {
   seed: u64?,       // which bowl to play; without it, one is picked for you
   save: cli.File?,  // keep the game in FILE, and resume it if FILE exists
+  sauce: Sauce?,    // how much oil in walls sets the sauce; without it, 60
 }
 
-Options is cli.Cli { seed as "SEED", save as "--save FILE" }
+Options is cli.Cli { seed as "SEED", save as "--save FILE", sauce as "--sauce N" }
 
 // Picked seeds are short, so that they're easy to pass on.
 const picked_seeds = 100_000
@@ -21,10 +23,18 @@ fn print(lines: [Text]) {
   for line in lines { Console.print(line) }
 }
 
-data Sitting { seed: u64, session: Session }
+data Sitting { seed: u64, sauce: Sauce, session: Session }
+
+data NoWayOut { seed: u64, sauce: Sauce }
+
+NoWayOut is Shown {
+  fn text(self) -> LogLine {
+    "no way was found to set {@sauce} oil in bowl {@seed} and escape with the yolk that you have"
+  }
+}
 
 // Returns none if there's no such file, and fails if the file is refused.
-fn resume(file: cli.File, given_seed: u64?) -> Sitting? {
+fn resume(file: cli.File, given_seed: u64?, given_sauce: Sauce?) -> Sitting? {
   // Reading a pipe or a device might never end.
   stat = try io.stat(file.path())
   if stat.kind is not :file { fail io.error(file.path(), :not_file) }
@@ -35,19 +45,30 @@ fn resume(file: cli.File, given_seed: u64?) -> Sitting? {
     fail error.other("{file}: it holds bowl {saved.seed}, not bowl {seed}")
   }
 
-  session = Session.resume(bowl.deal(saved.seed), saved.moves)
+  if given_sauce is some(sauce) and sauce != saved.sauce {
+    fail error.other("{file}: it holds sauce {saved.sauce}, not sauce {sauce}")
+  }
+
+  dealt = bowl.deal(saved.seed).with_sauce(saved.sauce)
+    else fail error.other("{file}: no way was found to win its bowl with sauce {saved.sauce}")
+  session = Session.resume(dealt, saved.moves)
     else fail error.other("{file}: it has a move that the rules refuse")
-  Sitting { seed: saved.seed, session }
+  Sitting { seed: saved.seed, sauce: saved.sauce, session }
 }
 
 fn start(options: Options) -> Sitting {
-  if options.save is some(file) and resume(file, options.seed) is some(sitting) { return sitting }
+  if options.save is some(file) and resume(file, options.seed, options.sauce) is some(sitting) {
+    return sitting
+  }
+
   seed = options.seed else u64(Random.below(picked_seeds))
-  Sitting { seed, session: Session.new(bowl.deal(seed)) }
+  sauce = options.sauce else usual_sauce
+  dealt = bowl.deal(seed).with_sauce(sauce) else fail NoWayOut { seed, sauce }
+  Sitting { seed, sauce, session: Session.new(dealt) }
 }
 
 fn Sitting.save(self, file: cli.File) {
-  io.save(file.path(), SavedGame { seed: @seed, moves: @session.moves }.contents())
+  io.save(file.path(), SavedGame { seed: @seed, sauce: @sauce, moves: @session.moves }.contents())
 }
 
 fn play(options: Options) {
@@ -81,6 +102,10 @@ claim never uses files except [io.stat, io.read, io.save, io.stdin, io.Reader.re
 
 fn main() -> u8 {
   options = cli.read<Options>("thickening") catch e { return cli.report(e) }
-  play(options) catch e { return io.report(1, "thickening: {e}") }
+  play(options) catch e {
+    if e is NoWayOut(why) { return io.report(2, "thickening: --sauce: {why}") }
+    return io.report(1, "thickening: {e}")
+  }
+
   0
 }

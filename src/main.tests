@@ -105,6 +105,9 @@ test "a refused file is named, and left as it was" with scenarios {
     ("7", "bowl 7\nal"),
     ("", "bowl 7\nwwww\n"),
     ("", "bowl 1\nwddwdw.ds.a.\n"),
+    ("--sauce 60", "bowl 7 sauce 20\n\n"),
+    ("--sauce 20", "bowl 7\n\n"),
+    ("", "bowl 1 sauce 120\n\n"),
     ("8", "bowl 7\nalwd...\n"),
     ("72057594037927943", "bowl 7\n\n"),  // These two seeds share a bowl.
   )
@@ -162,5 +165,32 @@ test "two runs on one file leave the whole game of the one that wrote last" with
     second.type_text("s\na\nquit\n")
     expect first.wait_for_exit(1s) == 0 and second.wait_for_exit(1s) == 0
     expect read_file("game.txt") is some("bowl 1\nwd\n" | "bowl 1\nsa\n")
+  })
+}
+
+test "a sauce that can't be used is named, and no file is written" with scenarios {
+  sauce = each("9", "121", "egg", "20.5", "118")
+  with_game(() => {
+    run = run_command("--sauce {sauce} --save game.txt 7", input: "a\n")
+    expect run.exit_code == 2 and run.stdout == "" and run.stderr.contains("--sauce")
+    expect read_file("game.txt") is none
+  })
+}
+
+test "a saved game keeps its sauce, which isn't written at 60" with scenarios {
+  (sauce, heading, gauge) =
+    each((20, "bowl 7 sauce 20", "##------------ 3/20"), (60, "bowl 7", "-------------- 3/60"))
+  with_game(() => {
+    _ = run_command("--sauce {sauce} --save game.txt 7", input: "a\na\na\n.\na\nd\nd\n")
+    expect read_file("game.txt") == "{heading}\naaa.add\n"
+    expect run_command("--save game.txt").stdout.contains(gauge)
+  })
+}
+
+test "the spoon goes by the sauce" with scenarios {
+  (sauce, answer) = each((10, "ESCAPED in 30 turns"), (20, "You slide off the spoon."))
+  with_game(() => {
+    write_file("game.txt", "bowl 8 sauce {sauce}\ns.swwwaasdddaaa.aawa.dsassas\n")
+    expect run_command("--sauce {sauce} --save game.txt", input: "s\ns\n").stdout.contains(answer)
   })
 }

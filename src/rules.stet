@@ -6,7 +6,7 @@ spec fn oil_in_walls(mixture: Mixture) -> Int {
   mixture.tiles.sum(tile => if tile is :wall(oil) { oil } else { 0 })
 }
 
-spec fn has_set(mixture: Mixture) -> Bool { oil_in_walls(mixture) >= 60 }
+spec fn has_set(mixture: Mixture, jug: Jug) -> Bool { oil_in_walls(mixture) >= jug.sauce }
 
 spec fn aims_at(game: Game, move: Move, cell: Cell) -> Bool {
   move is :go(direction) and grid.neighbor(game.you, direction) == cell
@@ -19,7 +19,7 @@ spec fn comes_to(game: Game, move: Move, action: Action) -> Bool {
     :wait => move is :wait
     :squeeze => move is :squeeze and game.lemon > 0
     :step(cell) => aims_at(game, move, cell) and tiles[cell] is :wet | :sour
-    :escape => has_set(game.mixture)
+    :escape => has_set(game.mixture, game.jug)
       and any cell: Cell { aims_at(game, move, cell) and tiles[cell] is :spoon }
     :coat(cell) => aims_at(game, move, cell) and tiles[cell] is :drop(drop) and drop.size <= 3
     :cut(near, far) => aims_at(game, move, near)
@@ -147,7 +147,7 @@ spec fn is_ending_of(mixture: Mixture, you: Cell, spoon: Cell, yolk: Int, ending
 // sides has a wall or the bowl's side.
 pub spec fn has_only_spoon(game: Game) -> Bool {
   game.ending is none
-    and not has_set(game.mixture)
+    and not has_set(game.mixture, game.jug)
     and is_inside(game.spoon)
     and is_beside(game.you, game.spoon)
     and every cell: Cell {

@@ -23,6 +23,12 @@ test "any other form is refused" {
     "bowl 7\nwait\n",
     "bowl  7\n\n",
     "bowl 7 \n\n",
+    "bowl 7 sauce 60\n\n",
+    "bowl 7 sauce 9\n\n",
+    "bowl 7 sauce 121\n\n",
+    "bowl 7 sauce 020\n\n",
+    "bowl 7 sauce +20\n\n",
+    "bowl 7 sauce \n\n",
     "bowl 07\n\n",
     "bowl +7\n\n",
     "bowl -7\n\n",

@@ -1,13 +1,13 @@
 // Looks for a way to win, by playing many games a turn at a time and keeping the most promising.
 // It can miss one, so finding none doesn't show that the game is lost.
-import ./game { Game, Move, oil_to_set }
+import ./game { Game, Move }
 import ./grid
 import ./sliding
 
 // Lemon is left out. A bowl has to be winnable without it, so that it's the player's to spare.
 const tried_moves: List<Move> = [:wait, :go(:up), :go(:left), :go(:down), :go(:right)]
 
-// A winning game takes about a third as long as this.
+// A winning game of the usual sauce takes about a third as long as this.
 const longest_search = 300
 
 data Line { game: Game, moves: List<Move>, promise: Int }
@@ -22,7 +22,7 @@ table blows_needed(size: Int) -> Int {
 
 // Guesses how well a game is going. The weights were found by trial.
 fn promise(game: Game) -> Int {
-  var score = 15 * game.yolk + 10 * min(game.mixture.set_oil(), oil_to_set)
+  var score = 15 * game.yolk + 10 * min(game.mixture.set_oil(), game.jug.sauce)
   steps = sliding.steps_to(game.you, game.mixture)
   for cell in game.mixture.drop_cells() {
     score -= 20 * blows_needed(game.mixture.tiles[cell].oil()) + 2 * min(steps[cell], 15)

@@ -110,7 +110,12 @@ pub fn Session.greeting(edit self) -> List<Text> {
 
   title: List<Text> = ["THE THICKENING", ""]
   story: List<Text> = if @game.turn > 0 { [prose.back_at(@game.turn)] } else { [] }
-  title + prose.wrapped(prose.opening) + [""] + prose.rules() + commands + @screen(story)
+  title
+    + prose.wrapped(prose.opening)
+    + [""]
+    + prose.rules(@game.jug.sauce)
+    + commands
+    + @screen(story)
 }
 
 pub fn Session.respond(edit self, line: Str) -> List<Text> {
@@ -167,7 +172,7 @@ pub fn Session.respond(edit self, line: Str) -> List<Text> {
     :look => @screen([])
     :hint => [@hint(), @prompt()]
     :notes => @met.flat_map(species => prose.field_note(species)) + [@prompt()]
-    :help => prose.rules() + commands + [@prompt()]
+    :help => prose.rules(@game.jug.sauce) + commands + [@prompt()]
     :again => {
       @go_back_to(0)
       @screen([])

@@ -38,7 +38,7 @@ test "help and an unknown word end with the list of moves, and its warnings" {
     (1, "wddwdw.ds.a", "[undo] [again] [quit]"),
   )
   var session = opened_with(u64(seed), keys)
-  expect session.respond("help") == prose.rules() + commands + [moves]
+  expect session.respond("help") == prose.rules(60) + commands + [moves]
   for slip in ["q", "wx", "xyz"] { expect session.respond(slip) == [unknown_word, moves] }
 }
 
@@ -710,4 +710,32 @@ test "a game that was won resumes, and can be gone back into" {
 
 test "a game doesn't resume with a move that the rules refuse, even after its ending" {
   expect resumed(7, each("wwww", "wwwws", "lll", "..........................")) is none
+}
+
+test "the sauce sets at the number shown, which undo and again keep, and the hints win" {
+  set_time_limit(120s)
+  sauce = each(10, 21, 65)
+  var session = Session.new(bowl.deal(30).with_sauce(sauce) else panic("refused"))
+  expect session.greeting().join(" ").contains("With {sauce} oil in walls")
+  for line in ["l", "again", ".", "undo"] { _ = session.respond(line) }
+  expect session.respond("help").join(" ").contains("With {sauce} oil in walls")
+  while session.game.ending is none {
+    hint = session.hinted()
+    key = hint.cut('[').1 else panic("no key in: {hint}")
+    screen = session.respond(key.first_bytes(1))
+    oil = session.game.mixture.set_oil()
+    expect screen[6].contains(if oil < sauce { " {oil}/{sauce}" } else { "SET" })
+    expect not screen.has(prose.too_little_yolk)
+  }
+
+  expect session.game.ending == :escaped
+}
+
+test "too little yolk goes by the sauce" {
+  (sauce, least_yolk) = each((10, 5), (90, 31))
+  var session = Session { game: Game.new(Jug { seed: 0, sauce }), solution: [], plan: [] }
+  while session.game.after(:wait)?.ending is none {
+    was_told = session.respond(".").has(prose.too_little_yolk)
+    expect was_told == (session.game.yolk < least_yolk)
+  }
 }

@@ -1,5 +1,5 @@
 // Draws the bowl as lines of plain text, with the gauges beside it.
-import ./game { Game, oil_to_set, size_limit }
+import ./game { Game, size_limit }
 import ./grid { Cell }
 import ./mixture { Drop }
 
@@ -80,7 +80,7 @@ const bar_width = 14
 
 fn gauges(game: Game) -> List<Text> {
   set_oil = game.mixture.set_oil()
-  bar = "#".repeat(min(set_oil * bar_width / oil_to_set, bar_width)).pad_end(bar_width, '-')
+  bar = "#".repeat(min(set_oil * bar_width / game.jug.sauce, bar_width)).pad_end(bar_width, '-')
   steps = game.steps_to_spoon()[game.you]
   [
     "bowl     {game.jug.seed}",
@@ -88,7 +88,7 @@ fn gauges(game: Game) -> List<Text> {
     "yolk     {game.yolk}",
     "lemon    {game.lemon}",
     if not game.is_set() {
-      "sauce    {bar} {set_oil}/{oil_to_set}"
+      "sauce    {bar} {set_oil}/{game.jug.sauce}"
     } else if game.ending is none {
       "sauce    SET: reach the spoon"
     } else {
