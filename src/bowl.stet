@@ -49,14 +49,17 @@ pub fn deal(seed: u64, drafts: u8 = draft_count) -> Bowl uses nothing {
 const sauce_beam_widths: List<Size> = [beam_width, 100, 400]
 
 // Returns the same bowl for another amount of sauce, or none if no way to win that is found.
-pub fn Bowl.with_sauce(self, sauce: Sauce) -> Bowl? uses nothing {
+pub fn Bowl.with_sauce(self, sauce: Sauce, widths: [Size] = sauce_beam_widths) -> Bowl?
+    uses nothing {
   claim if result is some(bowl) { bowl.jug == Jug { ..@jug, sauce } }
   claim if sauce == @jug.sauce { result == self }
 
   if sauce == @jug.sauce { return self }
-  for width in sauce_beam_widths {
-    if taste(Jug { ..@jug, sauce }, width) is some(bowl) { return bowl }
+  jug = Jug { ..@jug, sauce }
+  for width in widths {
+    if taste(jug, width) is some(bowl) { return bowl }
   }
 
-  none
+  // The moves that win one sauce also win any smaller one, if by a long way round.
+  if is_won_by(jug, @solution) { Bowl { jug, solution: @solution } } else { none }
 }

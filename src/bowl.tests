@@ -56,3 +56,15 @@ test "straying from the solution never crashes the game, or puts you in oil" (
 test "a sauce that 40 yolk could never set isn't served" {
   expect deal(1).with_sauce(each(118, 120)) is none
 }
+
+test "a smaller sauce is served even if every search misses" {
+  bowl = deal(each(u64(0), 7, 142))
+  for sauce in 10..60 {
+    expect bowl.with_sauce(sauce, widths: [])?.jug == Jug { ..bowl.jug, sauce }
+  }
+}
+
+test "a smaller sauce has a shorter way out" {
+  bowl = deal(7)
+  expect bowl.with_sauce(10) is some(small) and small.solution.size < bowl.solution.size / 2
+}
