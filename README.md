@@ -29,8 +29,9 @@ Get 60 oil into walls to set the sauce, and then reach the spoon. You lose if on
 past 9, if your yolk runs out, or if a wall cuts your last way to the spoon.
 
 `--sauce N` sets it at N oil, from 10 to 120, with the same spoon, pours and yolk. If no way is found
-to win the bowl at N, the program says so and exits with 2. Large sauces are mostly refused, and above
-117 always, since the yolk runs out.
+to win the bowl at N, the program says so and exits with 2. That never happens up to 60. Nearly every
+bowl can take 85, about half can take 100, few can take 105, and none can take more than 117, since
+the yolk runs out. Starting or resuming a large sauce can take several seconds.
 
 | On the map | |
 |-|-|

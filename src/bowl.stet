@@ -46,7 +46,7 @@ pub fn deal(seed: u64, drafts: u8 = draft_count) -> Bowl uses nothing {
 }
 
 // A seed keeps its draft whatever the sauce, so a search that fails is widened instead.
-const sauce_beam_widths: List<Size> = [beam_width, 100, 400]
+const sauce_beam_widths: List<Size> = [beam_width, 100, 400, 1600]
 
 // Returns the same bowl for another amount of sauce, or none if no way to win that is found.
 pub fn Bowl.with_sauce(self, sauce: Sauce, widths: [Size] = sauce_beam_widths) -> Bowl?

@@ -68,3 +68,11 @@ test "a smaller sauce has a shorter way out" {
   bowl = deal(7)
   expect bowl.with_sauce(10) is some(small) and small.solution.size < bowl.solution.size / 2
 }
+
+// A saved game resumes only if its sauce is served, so a change to the search mustn't lose these.
+test "a large sauce is served in the seed's own bowl, though it takes a wide search" {
+  set_time_limit(120s)
+  (seed, sauce) = each((0, 85), (17, 105))
+  bowl = deal(u64(seed))
+  expect bowl.with_sauce(sauce)?.jug == Jug { ..bowl.jug, sauce }
+}

@@ -48,3 +48,7 @@ test checksum {
   Jug { seed: u64.max_value() }            => 3793749098
   Jug { seed: u64.max_value(), draft: 39 } => 4271277521
 }
+
+test "the sauce changes neither the spoon nor the servings" (jug: Jug, sauce: Sauce) {
+  expect checksum(Jug { ..jug, sauce }) == checksum(jug)
+}

@@ -1,7 +1,10 @@
 // Looks for a way to win, by playing many games a turn at a time and keeping the most promising.
 // It can miss one, so finding none doesn't show that the game is lost.
+import parallel
 import ./game { Game, Move }
 import ./grid
+import ./jug { usual_sauce }
+import ./mixture { largest_small }
 import ./sliding
 
 // Lemon is left out. A bowl has to be winnable without it, so that it's the player's to spare.
@@ -20,6 +23,13 @@ table blows_needed(size: Int) -> Int {
   else  => 7
 }
 
+// A large sauce is mostly lost for want of yolk, so it pays to coat creatures of the largest size
+// that can be, and to leave ones that can be cut into those.
+fn thrift(game: Game) -> Int {
+  waste = game.mixture.drop_cells().sum(cell => (-game.drop_in(cell).size).floor_mod(largest_small))
+  30 * game.yolk + 5 * min(game.mixture.set_oil(), game.jug.sauce) - 15 * waste
+}
+
 // Guesses how well a game is going. The weights were found by trial.
 fn promise(game: Game) -> Int {
   var score = 15 * game.yolk + 10 * min(game.mixture.set_oil(), game.jug.sauce)
@@ -29,6 +39,7 @@ fn promise(game: Game) -> Int {
   }
 
   if game.is_set() { score += 600 - 60 * game.steps_to_spoon()[game.you] }
+  if game.jug.sauce > usual_sauce { score += thrift(game) }
   elbow_room = grid.cells.count(cell => steps[cell] <= 3)
   score + elbow_room
 }
@@ -37,14 +48,37 @@ fn promise(game: Game) -> Int {
 // one line would crowd out the rest, and all meet the same end.
 fn most_promising(take lines: List<Line>, beam_width: Size) -> List<Line> {
   lines.sort_by_int(line => -line.promise)
-  var kept = List<Line>()
+  most_in_a_cell = max(4, beam_width / 50)
+  var kept = List<Line>(), kept_by_cell = List.filled(grid.cell_count, List<Size>())
   for line in take lines {
     if kept.size == beam_width { break }
-    is_crowded = kept.count(other => other.game.you == line.game.you) >= 4
-    if not is_crowded and not kept.any(other => other.game == line.game) { kept.push(line) }
+    edit rivals = kept_by_cell[line.game.you]
+    if rivals.size < most_in_a_cell and not rivals.any(at => kept[at].game == line.game) {
+      rivals.push(kept.size)
+      kept.push(line)
+    }
   }
 
   kept
+}
+
+// Returns the lines that are one move longer, and aren't lost.
+fn Line.continuations(self) -> List<Line> {
+  tried_moves.filter_map(move => {
+    game = try @game.after(move)
+    if game.ending is some(:broke | :spent | :sealed) { return none }
+    Line { promise: promise(game), game, moves: @moves + [move] }
+  })
+}
+
+// A beam no wider than this isn't worth sharing among the cores.
+const narrow_beam = 100
+
+fn continuations_of(beam: [Line]) -> List<Line> {
+  if beam.size <= narrow_beam { return beam.flat_map(line => line.continuations()) }
+  var next = List<Line>()
+  for lines in take parallel.map(beam, line => line.continuations()) { next.append(lines) }
+  next
 }
 
 // `beam_width` is how many games are kept after each turn.
@@ -55,18 +89,8 @@ pub fn winning_moves(start: Game, beam_width: Size) -> List<Move>? {
 
   var beam: List<Line> = [Line { game: start, moves: [], promise: 0 }]
   for _ in 0..longest_search {
-    var next = List<Line>()
-    for line in beam {
-      for move in tried_moves {
-        game = line.game.after(move) else continue
-        match game.ending {
-          none => next.push(Line { promise: promise(game), game, moves: line.moves + [move] })
-          some(:escaped) => return line.moves + [move]
-          some(:broke | :spent | :sealed) => {}
-        }
-      }
-    }
-
+    next = continuations_of(beam)
+    if next.first_where(line => line.game.ending == :escaped) is some(won) { return won.moves }
     beam = most_promising(next, beam_width)
   }
 
