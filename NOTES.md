@@ -40,7 +40,7 @@ The rules of play hold of the moves that remain after `undo` or `again`.
 - A turn goes: your move, the oil's moves (nearest first), the pour, and then the ending, if any.
 - The pouring goes on after the sauce has set.
 - An N up to 60 can always be used. Above that the search can miss a win, so a bowl may refuse one N
-  and take a larger. A bowl that's picked for you is picked without regard to N, and may refuse it too.
+  and take a larger. With no SEED, N is refused only once three picked bowls have all refused it.
 - A `--sauce` outside 10 to 120 exits with 2 before FILE is looked at.
 - A creature that's left beside you stays there and drinks, but only if it was already beside you
   when its move came. Diagonals aren't beside.

@@ -19,17 +19,25 @@ Options is cli.Cli { seed as "SEED", save as "--save FILE", sauce as "--sauce N"
 // Picked seeds are short, so that they're easy to pass on.
 const picked_seeds = 100_000
 
+// A picked bowl may not take a large sauce. Finding that out takes seconds, so only a few are
+// tried.
+const picks = 3
+
 fn print(lines: [Text]) {
   for line in lines { Console.print(line) }
 }
 
 data Sitting { seed: u64, sauce: Sauce, session: Session }
 
-data NoWayOut { seed: u64, sauce: Sauce }
+data NoWayOut { given_seed: u64?, sauce: Sauce }
 
 NoWayOut is Shown {
   fn text(self) -> LogLine {
-    "no way was found to set {@sauce} oil in bowl {@seed} and escape with the yolk that you have"
+    if @given_seed is some(seed) {
+      "no way was found to set {@sauce} oil and escape with the yolk that you have, in bowl {seed}"
+    } else {
+      "no way was found to set {@sauce} oil and escape with the yolk that you have, in {picks} bowls"
+    }
   }
 }
 
@@ -61,10 +69,16 @@ fn start(options: Options) -> Sitting {
     return sitting
   }
 
-  seed = options.seed else u64(Random.below(picked_seeds))
   sauce = options.sauce else usual_sauce
-  dealt = bowl.deal(seed).with_sauce(sauce) else fail NoWayOut { seed, sauce }
-  Sitting { seed, sauce, session: Session.new(dealt) }
+  tries = if options.seed is none { picks } else { 1 }
+  for _ in 0..tries {
+    seed = options.seed else u64(Random.below(picked_seeds))
+    if bowl.deal(seed).with_sauce(sauce) is some(dealt) {
+      return Sitting { seed, sauce, session: Session.new(dealt) }
+    }
+  }
+
+  fail NoWayOut { given_seed: options.seed, sauce }
 }
 
 fn Sitting.save(self, file: cli.File) {

@@ -170,8 +170,9 @@ test "two runs on one file leave the whole game of the one that wrote last" with
 
 test "a sauce that can't be used is named, and no file is written" with scenarios {
   sauce = each("9", "121", "egg", "20.5", "118")
+  seed = each("7", "")
   with_game(() => {
-    run = run_command("--sauce {sauce} --save game.txt 7", input: "a\n")
+    run = run_command("--sauce {sauce} --save game.txt {seed}", input: "a\n")
     expect run.exit_code == 2 and run.stdout == "" and run.stderr.contains("--sauce")
     expect read_file("game.txt") is none
   })
@@ -193,4 +194,11 @@ test "the spoon goes by the sauce" with scenarios {
     write_file("game.txt", "bowl 8 sauce {sauce}\ns.swwwaasdddaaa.aawa.dsassas\n")
     expect run_command("--sauce {sauce} --save game.txt", input: "s\ns\n").stdout.contains(answer)
   })
+}
+
+test "if a picked bowl can't take the sauce, another is picked" with scenarios {
+  set_time_limit(120s)
+  for seed in [5, 16] { Random.below.answer_next(seed) }
+  sitting = start(Options { seed: none, save: none, sauce: 85 })
+  expect sitting.seed == 16 and sitting.sauce == 85
 }
