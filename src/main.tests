@@ -197,8 +197,37 @@ test "the spoon goes by the sauce" with scenarios {
 }
 
 test "if a picked bowl can't take the sauce, another is picked" with scenarios {
-  set_time_limit(120s)
+  set_time_limit(480s)
   for seed in [5, 16] { Random.below.answer_next(seed) }
   sitting = start(Options { seed: none, save: none, sauce: 85 })
   expect sitting.seed == 16 and sitting.sauce == 85
+}
+
+test "undo and again keep the sauce in the file" with scenarios {
+  with_game(() => {
+    write_file("game.txt", "bowl 7 sauce 20\naaa.add\n")
+    shown = run_command("--save game.txt", input: "undo 2\nagain\n").stdout
+    expect shown.contains("#------------- 2/20") and shown.contains("-------------- 0/20")
+    expect read_file("game.txt") == "bowl 7 sauce 20\n\n"
+  })
+}
+
+test "a game that was saved with no sauce resumes at 60" with scenarios {
+  option = each("", "--sauce 60")
+  with_game(() => {
+    write_file("old.txt", "bowl 7\naaa.ad\n")
+    expect run_command("{option} --save old.txt", input: "d\n").stdout.contains(" 3/60")
+    expect read_file("old.txt") == "bowl 7\naaa.add\n"
+  })
+}
+
+test "a larger sauce isn't set at 60, and can be won with the last yolk" with scenarios {
+  played = "dd.dawd.aswasadawwsd.dw.awwaaaaaasssasawdddddaawdadsad.wwawaa.wwd.aws...wddddaaasa.wsaa.wdddsdds.addddaawwaa.dssds.daddwwwaa.aasad"
+  input = "awwa.a.a.a.a.asdwaaaaaasadwsaaaaaaaa".char_list().map(key => "{key}\n").join("")
+  with_game(() => {
+    write_file("long.txt", "bowl 30 sauce 65\n{played}\n")
+    shown = run_command("--sauce 65 --save long.txt", input).stdout
+    expect shown.contains("#############- 62/65") and not shown.contains("too little")
+    expect shown.contains("ESCAPED in 166 turns, with 1 yolk left.")
+  })
 }

@@ -53,10 +53,12 @@ def check_hint_leads_to_win(player):
     assert "ESCAPED" in player.answer, player.answer
 
 
-def check_lost_game(file, seed):
+def check_lost_game(file, seed, sauce=60):
     """Loses at random, with some undos, is killed, and comes back to win."""
     dice = random.Random(seed)
-    with Player("--save", file, str(seed)) as player:
+    options = [] if sauce == 60 else ["--sauce", str(sauce)]
+    heading = f"bowl {seed}" if sauce == 60 else f"bowl {seed} sauce {sauce}"
+    with Player("--save", file, *options, str(seed)) as player:
         moves, bowls = "", [player.bowl()]
         while player.keys():
             if moves and dice.random() < 0.15:
@@ -68,7 +70,7 @@ def check_lost_game(file, seed):
                 moves += dice.choice(player.keys())
                 player.say(moves[-1])
                 bowls.append(player.bowl())
-            assert file.read_text() == f"bowl {seed}\n{moves}\n"
+            assert file.read_text() == f"{heading}\n{moves}\n"
         player.kill()
 
     with Player("--save", file) as player:
@@ -104,3 +106,5 @@ with tempfile.TemporaryDirectory() as scratch:
     check_long_loss(pathlib.Path(scratch, "long"))
     for number in [*range(10), 2**64 - 1]:
         check_lost_game(pathlib.Path(scratch, str(number)), number)
+    for number, amount in [(1, 10), (7, 20), (30, 65), (17, 105)]:
+        check_lost_game(pathlib.Path(scratch, f"sauce {amount}"), number, amount)

@@ -12,6 +12,7 @@ PROGRAM = os.environ["PROGRAM"]
 INSETS = [3, 1, 0, 0, 0, 1, 3]
 BOWL = {(x, y) for y, inset in enumerate(INSETS) for x in range(inset, 15 - inset)}
 WARNINGS = {"BROKEN": "BREAKS", "SPENT": "SPENDS", "SEALED": "SEALS"}
+TOO_LITTLE = "There is too little of you left to set this sauce."
 SHUT_IN = "The walls leave you only the spoon, too soon. You could start again."
 
 
@@ -92,10 +93,11 @@ def is_still(before, after):
     )
 
 
-def play(seed, choose):
+def play(seed, choose, sauce=60):
     """Plays to an ending, and returns the last screen's text."""
+    options = [] if sauce == 60 else ["--sauce", str(sauce)]
     with subprocess.Popen(
-        [PROGRAM, str(seed)], stdin=subprocess.PIPE, stdout=subprocess.PIPE, text=True
+        [PROGRAM, *options, str(seed)], stdin=subprocess.PIPE, stdout=subprocess.PIPE, text=True
     ) as game:
 
         def read_to_prompt():
@@ -112,6 +114,7 @@ def play(seed, choose):
 
         screen = Screen(read_to_prompt())
         assert not screen.walls and not screen.sizes
+        assert f"With {sauce} oil in walls" in screen.text
         poured = in_walls = 0
         last_held_turn = 0
         squeezes = []
@@ -142,15 +145,18 @@ def play(seed, choose):
             assert screen.gauge("lemon") == str(2 - len(squeezes)), where
             largest = max(screen.sizes.values(), default=0)
             assert screen.gauge("largest") == f"{largest}, breaks past 9", where
-            sauce = f" {in_walls}/60" if in_walls < 60 else "SET"
-            can_leave = in_walls >= 60 and bool(screen.keys)
-            assert screen.gauge("sauce").endswith(sauce + ": reach the spoon" * can_leave), where
+            bar = ("#" * (14 * in_walls // sauce)).ljust(14, "-")
+            gauge = f"{bar} {in_walls}/{sauce}" if in_walls < sauce else "SET"
+            can_leave = in_walls >= sauce and bool(screen.keys)
+            assert screen.gauge("sauce") == gauge + ": reach the spoon" * can_leave, where
+            is_short = bool(screen.keys) and in_walls + 3 * (screen.yolk - 1) < sauce
+            assert (TOO_LITTLE in screen.text) == is_short, where
             is_sent = "Now the spoon." in screen.text.replace("\n", " ")
-            assert is_sent == (can_leave and in_walls - screen.coated < 60), where
+            assert is_sent == (can_leave and in_walls - screen.coated < sauce), where
             assert has_true_thread(screen), where
             due = next((word for ending, word in WARNINGS.items() if ending in screen.text), None)
             open_cells = steps_from(screen.you, BOWL - screen.walls - {screen.spoon})
-            is_shut_in = bool(screen.keys) and in_walls < 60 and len(open_cells) == 1
+            is_shut_in = bool(screen.keys) and in_walls < sauce and len(open_cells) == 1
             assert screen.says_shut_in == (SHUT_IN in screen.text) == is_shut_in, where
             if is_shut_in and not before.says_shut_in:
                 due = "SHUTS"
@@ -193,6 +199,11 @@ def squeezing_on(turn):
 
 for seed in range(30):
     play(seed, squeezing_on(2 * seed))
+
+for sauce in [10, 11, 20, 37, 59, 61, 75, 85]:
+    for last_screen in side_by_side(lambda seed: play(seed, by_hint, sauce), [0, 7, 8, 16]):
+        assert "ESCAPED" in last_screen, last_screen
+    play(16, lambda screen, _say: dice.choice(screen.keys), sauce)
 
 
 def fingerprint(seed):
