@@ -2,8 +2,8 @@
 
 ## Open questions about the spec
 - Should a large sauce come with more yolk? `--sauce` goes up to 120, but 40 yolk can wall 117 oil at
-  most, and real bowls run out far sooner. Rule 6 outranks that range, so an N for which no win is
-  found in the bowl "can't be used", and is refused.
+  most, and wins are found in about half of bowls at 100 and few at 105. Rule 6 outranks that range,
+  so an N for which no win is found in the bowl "can't be used", and is refused.
 
 ## Rules that must always hold
 The rules of play hold of the moves that remain after `undo` or `again`.
@@ -41,7 +41,8 @@ The rules of play hold of the moves that remain after `undo` or `again`.
 - The pouring goes on after the sauce has set.
 - An N up to 60 can always be used. Above that the search can miss a win, so a bowl may refuse one N
   and take a larger. With no SEED, N is refused only once three picked bowls have all refused it.
-- A `--sauce` outside 10 to 120 exits with 2 before FILE is looked at.
+- A `--sauce` outside 10 to 120 exits with 2 before FILE is looked at. If FILE exists, any other N
+  that's wrong for it is a refusal of FILE, which exits with 1.
 - A creature that's left beside you stays there and drinks, but only if it was already beside you
   when its move came. Diagonals aren't beside.
 - Creatures meet only by entering the same cell. Ones that are side by side don't merge.

@@ -75,9 +75,8 @@ With a sauce other than 60, the first line is like `bowl 7 sauce 20`.
 If FILE exists, that game resumes, even if it has ended, and `undo` reaches back to its first turn.
 FILE is refused, and left as it is, if it can't be read, isn't in exactly that form, has a move that
 the rules refuse, has a sauce that can't be used, or names another seed or sauce than one that you
-gave. Then, or if FILE can't be
-written, the program stops with an error and exits with 1. Give each running game its own FILE, since
-the last to write wins.
+gave. Then, or if FILE can't be written, the program stops with an error and exits with 1. Give each
+running game its own FILE, since the last to write wins.
 
 ## What's proved
 These hold for every turn and every line that the program finishes. That it never crashes partway is
@@ -145,8 +144,8 @@ hold of the moves that remain.
 - A line that's read as `undo N` takes back just your last N moves, or changes nothing if there
   aren't that many. No other line but `again` gives up a move.
 - A game that resumes has just the moves that were read. That a file is accepted only in the very
-  form that's written is checked on every read. That a good file is accepted, with its own bowl, and
-  that another seed's is refused, are only tested.
+  form that's written is checked on every read. That a good file is accepted, with its own bowl and
+  sauce, and that another seed's or sauce's is refused, are only tested.
 - Without `--save`, no file is read or written. Nothing is written once a file has been refused, and
   no answer is printed once a save has failed. A file is only written by replacing it whole.
 - With too little yolk to set the sauce, no move can win or mend that, so hints don't search there.
@@ -155,12 +154,15 @@ hold of the moves that remain.
 finds winning moves, which use no lemon, and they're replayed by the real rules. It's proved that no
 bowl skips that check, and that the checked bowl is the one that you play, also after `again`. A seed
 has 40 drafts, of which about half pass. If none did, it would get one fixed bowl, which a test shows
-can be won. Another sauce than 60 keeps that bowl, and is checked again.
+can be won. With a sauce other than 60, it's proved that the seed keeps its draft, and that the check
+is made again at that sauce. That no sauce below 60 is refused, and which larger ones are served, are
+only tested.
 
 **A seed's bowl:** the compiler checks that dealing uses nothing but the seed. That a later version
 deals the same bowls is only tested, against recorded ones: the pours of 124 games in
 test/known_bowls.txt, and whole games, drafts and servings in the .tests files. If one of those fails
-after a change to the pours, the oil's steps or the search, players' seeds have changed.
+after a change to the pours, the oil's steps or the search, players' seeds have changed. A change to
+the search can also refuse a large sauce that was served before, and with it a saved game.
 
 **Only tested:** everything else. That includes when and where pours are aimed, hints, the other
 warnings, and that the screen shows the game truly. It also includes that the `undo` which a hint
