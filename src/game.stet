@@ -265,6 +265,7 @@ fn Game.announce(edit self) {
 }
 
 fn Game.land_pour(edit self, edit events: List<Event>) {
+  claim @announced is none
   claim has_landed(old @announced, old @mixture, @mixture)
     and same_obstacles(@mixture, old @mixture)
   claim yolk_reported(events) == yolk_reported(old events)
