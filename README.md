@@ -154,9 +154,9 @@ hold of the moves that remain.
 finds winning moves, which use no lemon, and they're replayed by the real rules. It's proved that no
 bowl skips that check, and that the checked bowl is the one that you play, also after `again`. A seed
 has 40 drafts, of which about half pass. If none did, it would get one fixed bowl, which a test shows
-can be won. With a sauce other than 60, it's proved that the seed keeps its draft, and that the check
-is made again at that sauce. That no sauce below 60 is refused, and which larger ones are served, are
-only tested.
+can be won. It's proved that changing a bowl's sauce keeps its seed and draft, and makes the check
+again at the new sauce. That no sauce below 60 is refused, and which larger ones are served, are only
+tested.
 
 **A seed's bowl:** the compiler checks that dealing uses nothing but the seed. That a later version
 deals the same bowls is only tested, against recorded ones: the pours of 124 games in
