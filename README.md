@@ -83,6 +83,9 @@ These hold for every turn and every line that the program finishes. That it neve
 only tested. The rules of a turn are written out in src/rules.stet. After `undo` or `again`, they
 hold of the moves that remain.
 
+The proofs are mostly about the game, and not about how it's shown. Unless a rule below says what's
+printed, the map, the gauges, the sentences and what's in the list of moves are only tested.
+
 **Oil**
 - Oil is never lost: the creatures and the walls always add up to all that was poured.
 - A turn is your move, then the oil's, then the pour, and nothing else changes the bowl.
@@ -101,8 +104,7 @@ hold of the moves that remain.
 - You start with 40 yolk, and no move adds any. A turn takes 1 for a coat, and 1 for each creature
   that was already beside the cell you end in, or 2 for a Tippler. It takes no other. A creature
   doesn't drink if you've just struck it, or if lemon holds it, or on the turn that you leave.
-- The coat and the drinking that a turn reports add up to the yolk that it took. Putting them into
-  words is only tested.
+- The coat and the drinking that a turn reports add up to the yolk that it took.
 - You start with two wedges. Each squeeze uses one, and sours your cell for good. Oil is never in a
   sour cell, the spoon's or yours.
 - On the turn of a squeeze and for your next three moves, no oil slides or drinks, whenever it was
@@ -112,17 +114,17 @@ hold of the moves that remain.
 - A turn ends with the sauce broken exactly when a creature is larger than 9. Otherwise you're spent
   exactly when you have no yolk, and failing that, sealed in exactly when walls cut every way to the
   spoon.
-- You escape exactly when you step onto the spoon, which you can do just when the game's N oil is
-  in walls. No line changes N. That it's the N that you gave and are shown is only tested.
+- You escape exactly when you step onto the spoon, which you can do just when the sauce is set, with
+  N oil or more in walls. No line changes N. That it's the N that you gave and are shown is only
+  tested.
+- Once you have too little yolk to set the sauce, you always will, and can't escape.
 - No pour is left announced once the game has ended.
-- A turn reports that the sauce has set exactly when it sets it and doesn't lose. Putting that into
-  words, and the gauge, are only tested.
+- A turn reports that the sauce has set exactly when it sets it and doesn't lose.
 
 **Being shut in**
-- Only a coat can shut you in, and a move's warning is `(SHUTS you in)` exactly when it would. That
-  the list of moves has each warning beside its move is only tested.
-- While you're shut in, every way is refused, and a showing of the bowl says so in its last line but
-  one. That it says so at no other time is only tested.
+- Only a coat can shut you in, and a move's warning is `(SHUTS you in)` exactly when it would.
+- While you're shut in, you can't go in any direction, and a showing of the bowl says so just above
+  the list of moves. That it says so at no other time is only tested.
 
 **Pours, and lines of moves**
 - The only oil that a turn adds is the pour that was announced before it. Unless you reach the spoon
@@ -130,13 +132,14 @@ hold of the moves that remain.
   creature there.
 - While the game goes on, the greeting and every answer that changes the game have the sentence that
   announces the coming pour. However many moves are on your next line, no other pour can land. That
-  the sentence and the map's `!` are right, and are printed before the line is read, is only tested.
+  the sentence is right, and is printed before your line is read, is only tested.
 - Only a line's first move can cost yolk or lemon, or lose, and if it's refused, the line changes
-  nothing. That the later moves are played as typed, and never cut, is only tested.
+  nothing. It's only tested that each move, even the first, is played as you typed it, and that the
+  later ones never cut.
 - Only the word `quit` quits, and only the word `again` restarts. Any other line that isn't read as
   moves or as an `undo` leaves the game as it was. Reading those is only tested.
 - The greeting, and the answer to every line but `quit`, end with the list of moves for the game as
-  it then stands. What's in that list is only tested.
+  it then stands.
 
 **Going back, and coming back**
 - However you came to it, your game is exactly the one that its remaining moves give from the first
@@ -148,15 +151,16 @@ hold of the moves that remain.
   sauce, and that another seed's or sauce's is refused, are only tested.
 - Without `--save`, no file is read or written. Nothing is written once a file has been refused, and
   no answer is printed once a save has failed. A file is only written by replacing it whole.
-- With too little yolk to set the sauce, no move can win or mend that, so hints don't search there.
 
-**Checked on every run:** that the bowl can be set and escaped. Before a bowl is served, a search
-finds winning moves, which use no lemon, and they're replayed by the real rules. It's proved that no
-bowl skips that check, and that the checked bowl is the one that you play, also after `again`. A seed
-has 40 drafts, of which about half pass. If none did, it would get one fixed bowl, which a test shows
-can be won. It's proved that changing a bowl's sauce keeps its seed and draft, and makes the check
-again at the new sauce. That no sauce below 60 is refused, and which larger ones are served, are only
-tested.
+**Checked on every run:** that the bowl can be set and escaped, at your N. Before a bowl is served,
+a search finds winning moves, and they're replayed by the real rules. It's proved that no bowl skips
+that check, and that the checked bowl is the one that you play, also after `again`. The search uses
+no lemon.
+
+A seed has 40 candidate bowls, called drafts, and gets the first that passes at 60. About half do.
+If none did, it would get one fixed bowl, which a test shows can be won. It's proved that `--sauce`
+keeps that draft. That the spoon and pours are then the same, and that no N up to 60 is refused, are
+only tested. A larger N may be refused even though it can be won.
 
 **A seed's bowl:** the compiler checks that dealing uses nothing but the seed. That a later version
 deals the same bowls is only tested, against recorded ones: the pours of 124 games in
@@ -164,7 +168,6 @@ test/known_bowls.txt, and whole games, drafts and servings in the .tests files. 
 after a change to the pours, the oil's steps or the search, players' seeds have changed. A change to
 the search can also refuse a large sauce that was served before, and with it a saved game.
 
-**Only tested:** everything else. That includes when and where pours are aimed, hints, the other
-warnings, and that the screen shows the game truly. It also includes that the `undo` which a hint
-names is the fewest and leads to a win, and that FILE has every move that you've been shown, which
-is tried under kills, power cuts and a failing disk.
+**Only tested:** everything else. That includes when and where pours are aimed, the other warnings,
+and hints. A hint can miss a win, so you may not need to undo as far as it says. That FILE has every
+move that you've been shown is tested under kills, power cuts and a failing disk.
