@@ -37,3 +37,42 @@
 - A FILE that's cut short, empty, doubled, in a near form, of another seed or sauce, a link, a
   folder or a device. Also two runs on one FILE, a kill, and piping the program into itself. No
   refused FILE was changed. A folder is refused as "a pipe, a socket or a device".
+
+## 2027-01-07, a second review, of e6be286
+**No bug was found.** This one looked where the first didn't: at play and what the screen says of
+it, typed lines, the terminal and FILE's name. The first review's five questions still stand.
+
+### For the owner to decide, worst first
+README.md or NOTES.md allows each of these, but the game itself doesn't tell the player.
+
+1. **A hint can see "no way out" after one harmless move.** In bowl 3, type `d` and then `hint`. With
+   one creature in the bowl and all 40 yolk, it says to undo 1. Yet after any of `w`, `a`, `s`, `d`
+   or `.` the hints win. Of the six first moves in each of bowls 0 to 99, 39 of 600 got that answer
+   at 60. At `--sauce 85`, 243 of 576 did.
+2. **A hint can see "no way out" five moves from the spoon,** since it never thinks of lemon. Resume
+   this FILE and type `hint`. It says to undo 1, but `l`, `s`, `a`, `a` and `a` escape.
+
+       bowl 2460 sauce 10
+       wss.dasa.d.asd.aaa.daawasw..wwadaawadw.w
+
+3. **Walling all the oil out can lose the game, with no move to save it.** The pour is then aimed at
+   other oil, which neither `help` nor README.md says. Resume this FILE. The sauce is set and the
+   spoon is two steps away, but M4 is announced on T6, and every move breaks the sauce.
+
+       bowl 12240455195060969675 sauce 10
+       ws.wsa..wawdsd.aswdddaaddswaaas.d..ada..dsssw..sw.ads
+
+### What was tried
+- A separate model of the rules, which saw only the screen, through 1,100 games and 480,000 screens
+  with lemon, lines of moves, `undo` and resuming. Each species' steps, cuts, merges, the kind of
+  cell that a pour picks, the map, the gauges, the events, the warnings and all four endings matched.
+  100 of the games used the program from `stet release`.
+- 3,000 random seeds, half at 60 and half below. Each got its own bowl within a second, and the hints
+  won it. After 200 of the model's games, a hint took a second at most, and following it won.
+- `--sauce 101` in eight bowls, on one core and on four, with the same output.
+- Lines with CR LF, a byte-order mark, tabs, a NUL, bad UTF-8, arrow keys, no last newline or ten
+  million characters. Also odd forms of `undo` and of SEED, and options that are repeated.
+- In a terminal: Ctrl-C, Ctrl-D, suspending, a resize and a hang-up. Also closed input or output.
+  FILE always had the moves that were shown.
+- A FILE whose name is 255 bytes, isn't UTF-8, ends in `/` or goes through `..` or a broken link. Also
+  one of 2 GB, one that can't grow, and one that's removed, or whose folder moves, during a game.
