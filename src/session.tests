@@ -403,6 +403,60 @@ test "the undo that a hint names is the fewest that gets a move named, and the h
   expect session.game.ending == :escaped
 }
 
+fn move_hint(key: Char, turns: Int) -> Text {
+  "The naturalist whispers: try [{key}]. I know a way out in {turns} turns."
+}
+
+test "a hint names a move when the way out is one move away, and then leads on to it" {
+  var session = opened_with(3, "d")
+  expect session.hinted() == move_hint('w', 108)
+  expect session.hinted() == move_hint('w', 108)
+
+  _ = session.respond("w")
+  expect session.hinted() == move_hint('s', 107)
+}
+
+test "a hint names a move when you resume a game in which you were following hints" {
+  var session = resumed(23, "sw.dwwawssd.") else panic("refused")
+  expect session.hinted() == move_hint('w', 91)
+
+  _ = session.respond("w")
+  expect session.hinted() == move_hint('w', 90)
+
+  _ = session.respond("undo")
+  expect session.hinted() == move_hint('w', 91)
+}
+
+test "a hint names the first move that has a way out, though a later one's is shorter" {
+  dealt = bowl.deal(2460).with_sauce(10) else panic("refused")
+  moves = parse_moves("wss.dasa.d.asd.aaa.daawasw..wwadaawadw.w") else panic("not moves")
+  var session = Session.resume(dealt, moves) else panic("refused")
+  expect session.hinted() == move_hint('a', 17)
+
+  for key in "aadsdwwsawssaawwa".chars { _ = session.respond("{key}") }
+  expect session.game.ending == :escaped
+}
+
+test "a hint may name lemon, though the number to undo goes back past that turn" {
+  set_time_limit(120s)
+  var session = opened_with(3, "d.....................")
+  expect session.hinted() == undo_hint(10)
+
+  _ = session.respond("undo 9")
+  expect session.hinted() == move_hint('l', 92)
+
+  _ = session.respond("l")
+  expect session.hinted() == move_hint('w', 91)
+}
+
+test "a hint says how far to go back when no move has a way out" {
+  var session = opened_with(3, "assasaada.dda.w")
+  expect session.hinted() == undo_hint(4)
+
+  _ = session.respond("undo 4")
+  expect session.hinted() == move_hint('a', 99)
+}
+
 test "going back onto the first turn's way out gets its hints again" {
   var session = opened_with(7, "aaad.sadddd")
   before = session
