@@ -271,7 +271,17 @@ fn needs_a_look(game: Game, move: Move) -> Bool {
 // A hint can afford a wider search than dealing does, since it needs only one.
 const hint_beam_width = 100
 
+// You can make the move, and a hint's search then finds a way out.
+spec fn leads_to_way_out(game: Game, move: Move) -> Bool {
+  game.after(move) is some(next) and search.winning_moves(next, hint_beam_width) is not none
+}
+
 fn Session.hint(edit self) -> Text {
+  // A hint never gives up when any move, even lemon, leads to a way out.
+  claim if any move: Move { leads_to_way_out(@game, move) } {
+    @plan.first() is some(first) and result == prose.hint(key_for(first).letter, @plan.size)
+  }
+
   if @game.ending is some(:escaped) { return prose.refusal(:game_over) }
   move = @find_way_out() else return prose.hint_to_undo(@moves_since_way_out())
   prose.hint(key_for(move).letter, @plan.size)
