@@ -32,9 +32,11 @@ The rules of play hold of the moves that remain after `undo` or `again`.
 15. However the program is stopped, the FILE of `--save` holds a whole game, with every move that
     I've been shown and haven't given up. A refused FILE is never changed, and without `--save` no
     file is touched.
-16. After the `undo` that a hint names, following every hint wins.
+16. Once a hint has named a move, or after the `undo` that it names, following every hint wins.
 17. The sauce sets exactly when the oil in walls reaches the number that I'm shown.
-18. At 60, every game prints what it did before `--sauce`, and games saved then still resume.
+18. At 60, every game prints what it did before `--sauce`, except where a hint looks a move ahead.
+    Games that were saved by any earlier version still resume.
+19. A hint never says "no way out" when one move would bring me to where its search finds one.
 
 ## Other rules that a player would notice
 - A turn goes: your move, the oil's moves (nearest first), the pour, and then the ending, if any.
@@ -76,13 +78,16 @@ The rules of play hold of the moves that remain after `undo` or `again`.
   also stop at an announcement. A line with any unknown letter plays nothing.
 - `quit`, `again` and `undo` have to be typed in full. Capitals don't matter in any line. An empty
   line or `look` shows the bowl again, and `wait`, `lemon` and `?` stand for `.`, `l` and `help`.
-- A hint's search can miss a win, and never uses lemon.
+- A hint keeps to a way out that it has found for as long as you do. Otherwise it searches, without
+  lemon. If that fails, it names the first move in your list, lemon included, after which the search
+  succeeds, even if a later move's way out is shorter. It looks no further.
 - The N of `undo N` is digits after one or more spaces, and at least 1. It may have leading zeros and
   be of any length. Any other form is an unknown word. An N that's more than the turn changes nothing.
 - After `undo` or resuming, hints are what they'd be if you had typed the remaining moves and asked
   for none. So the way out from the first turn is kept while you're on it, but one that a later hint
   found is searched for afresh, and may be missed.
-- A hint that knows no way out names the fewest moves to undo after which it would name a move.
+- A hint that knows no way out names the fewest moves to undo after which it would name a move
+  without looking a move ahead.
 - FILE is read only in the very form that's written: no capitals, extra spaces, carriage returns or
   leading zeros. Its number has to equal any SEED that's given, even if the two share a bowl.
 - FILE is written before the greeting of a resumed game too, so one that can't be written stops the

@@ -52,7 +52,7 @@ beside you drinks your yolk.
 | `.` | Wait. |
 | `l` | Squeeze one of your two wedges of lemon. All oil holds still for three moves, even oil that lands in that time, and your cell turns sour. |
 | `undo` or `undo 5` | Take back your last move, or your last five, even after an ending. A move is one turn, however it was typed. |
-| `hint` | Ask for a move that leads to a win. Following every hint from the start always wins. If it sees no way out, or you've lost, it says how far to undo, which can take a few seconds. |
+| `hint` | Ask for a move that leads to a win. Once it has named one, as it always does at the start, following every hint wins. If it sees no way out from here or after any one move, or you've lost, it says how far to undo, which can take a few seconds. It can still miss a win, so you may not need to undo that far, or at all. |
 | `notes`, `help`, `again`, `quit` | Reread the naturalist's notes or the rules, restart the bowl, or leave. |
 
 Unless you quit, every answer ends with a list of your moves, which warns of any that would lose at
@@ -152,6 +152,11 @@ printed, the map, the gauges, the sentences and what's in the list of moves are 
 - Without `--save`, no file is read or written. Nothing is written once a file has been refused, and
   no answer is printed once a save has failed. A file is only written by replacing it whole.
 
+**Hints**
+- A hint names a move whenever there's one, lemon included, after which its search finds a way out.
+  Which move it names, its count of turns, how far it says to undo, and that following it wins, are
+  only tested.
+
 **Checked on every run:** that the bowl can be set and escaped, at your N. Before a bowl is served,
 a search finds winning moves, and they're replayed by the real rules. It's proved that no bowl skips
 that check, and that the checked bowl is the one that you play, also after `again`. The search uses
@@ -168,6 +173,6 @@ test/known_bowls.txt, and whole games, drafts and servings in the .tests files. 
 after a change to the pours, the oil's steps or the search, players' seeds have changed. A change to
 the search can also refuse a large sauce that was served before, and with it a saved game.
 
-**Only tested:** everything else. That includes when and where pours are aimed, the other warnings,
-and hints. A hint can miss a win, so you may not need to undo as far as it says. That FILE has every
-move that you've been shown is tested under kills, power cuts and a failing disk.
+**Only tested:** everything else. That includes when and where pours are aimed, and the other
+warnings. That FILE has every move that you've been shown is tested under kills, power cuts and a
+failing disk.

@@ -283,8 +283,22 @@ fn Session.hint(edit self) -> Text {
   }
 
   if @game.ending is some(:escaped) { return prose.refusal(:game_over) }
-  move = @find_way_out() else return prose.hint_to_undo(@moves_since_way_out())
+  if @find_way_out() is none { @plan = way_out_after_a_move(@game) else [] }
+  move = @plan.first() else return prose.hint_to_undo(@moves_since_way_out())
   prose.hint(key_for(move).letter, @plan.size)
+}
+
+// The search can miss a win at one turn and find it at the next. So this returns the first listed
+// move after which it finds one, and then the moves that it found.
+fn way_out_after_a_move(game: Game) -> List<Move>? {
+  claim if any move: Move { leads_to_way_out(game, move) } { result is some([_, ..]) }
+
+  for key in Key.all {
+    next = game.after(key.move) else continue
+    if search.winning_moves(next, hint_beam_width) is some(rest) { return [key.move] + rest }
+  }
+
+  none
 }
 
 // Returns the plan's first move, after searching for a plan if there isn't one.
@@ -294,7 +308,8 @@ fn Session.find_way_out(edit self) -> Move? {
 }
 
 // Every turn has to be tried in order, since the search can miss a win at one turn and find it at
-// the next.
+// the next. Looking a move ahead from each might save some undoing, but would take up to seven
+// searches a turn, and the wait is long already.
 fn Session.moves_since_way_out(self) -> MoveCount {
   var earlier = copy self
   for count in 1..=@game.turn {

@@ -388,7 +388,8 @@ test "a hint says how far to go back when you've lost" {
   expect session.hinted() == "The naturalist whispers: try [a]. I know a way out in 147 turns."
 }
 
-test "the undo that a hint names is the fewest that gets a move named, and the hints then win" {
+// In other games, looking a move ahead can get one named after fewer.
+test "in these games a hint's undo is the fewest that gets a move named, and the hints then win" {
   set_time_limit(120s)
   (seed, keys) = each((1, "wddwdw.ds.a"), (2, "dasssddwda.ddwwwwsaa.d."), (8, "sssasaa...w.dl"))
   var session = opened_with(u64(seed), keys)
