@@ -200,6 +200,33 @@ def squeezing_on(turn):
 for seed in range(30):
     play(seed, squeezing_on(2 * seed))
 
+
+def check_hints_after(opening):
+    """Makes a first move, and then follows hints, which have to count down the turns to a win."""
+    seed, first_key = opening
+    last_turns = set()
+
+    def choose(screen, say):
+        if screen.turn == 0:
+            return first_key
+        key, turns = re.search(r"try \[(.)\]\. I know a way out in (\d+)", say("hint")).groups()
+        last_turns.add(screen.turn + int(turns))
+        return key
+
+    last_screen = Screen(play(seed, choose))
+    assert "ESCAPED" in last_screen.text and last_turns == {last_screen.turn}, opening
+
+
+# These are all the first moves in bowls 0 to 99 after which a hint has to look a move ahead.
+MISSED_OPENINGS = {
+    3: "d.", 5: "w", 13: "s", 17: "a.", 20: "l", 25: "ad", 26: ".", 34: "l", 35: "l", 40: "w",
+    42: "wd.l", 51: "s", 58: "l", 59: "d", 60: "a", 62: "l", 68: "was", 70: "l", 72: "s",
+    80: "was.", 81: ".l", 82: "wsl", 93: "was",
+}
+side_by_side(
+    check_hints_after, [(seed, key) for seed in MISSED_OPENINGS for key in MISSED_OPENINGS[seed]]
+)
+
 for sauce in [10, 11, 20, 37, 59, 61, 75, 85]:
     for last_screen in side_by_side(lambda seed: play(seed, by_hint, sauce), [0, 7, 8, 16]):
         assert "ESCAPED" in last_screen, last_screen
