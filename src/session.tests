@@ -1,5 +1,6 @@
 import ./game { Ending }
 import ./grid
+import ./jug { Sauce }
 
 // Skips the search for a solution, which most tests don't need.
 fn first_draft(seed: u64) -> Session {
@@ -429,9 +430,8 @@ test "a hint names a move when you resume a game in which you were following hin
 }
 
 test "a hint names the first move that has a way out, though a later one's is shorter" {
-  dealt = bowl.deal(2460).with_sauce(10) else panic("refused")
-  moves = parse_moves("wss.dasa.d.asd.aaa.daawasw..wwadaawadw.w") else panic("not moves")
-  var session = Session.resume(dealt, moves) else panic("refused")
+  keys = "wss.dasa.d.asd.aaa.daawasw..wwadaawadw.w"
+  var session = resumed(2460, keys, sauce: 10) else panic("refused")
   expect session.hinted() == move_hint('a', 17)
 
   for key in "aadsdwwsawssaawwa".chars { _ = session.respond("{key}") }
@@ -722,8 +722,8 @@ test "undo matches a model that keeps a copy of each turn's game" (seed: u8, ste
   }
 }
 
-fn resumed(seed: u64, keys: Str) -> Session? {
-  Session.resume(bowl.deal(seed), try parse_moves(keys))
+fn resumed(seed: u64, keys: Str, sauce: Sauce = 60) -> Session? {
+  Session.resume(try bowl.deal(seed).with_sauce(sauce), try parse_moves(keys))
 }
 
 test "a resumed game is the one that was typed, with the same notebook and hints" {
@@ -793,4 +793,18 @@ test "too little yolk goes by the sauce" {
     was_told = session.respond(".").has(prose.too_little_yolk)
     expect was_told == (session.game.yolk < least_yolk)
   }
+}
+
+test "help warns of walling the oil out, which can leave no move that saves the sauce" {
+  keys = "ws.wsa..wawdsd.aswdddaaddswaaas.d..ada..dsssw..sw.ads"
+  var session = resumed(12240455195060969675, keys, sauce: 10) else panic("refused")
+  pour = session.game.announced else panic("no pour")
+  expect view.label(pour.drop) == "M4" and view.label(session.game.drop_in(pour.cell)) == "T6"
+  for key in Key.all {
+    if session.game.after(key.move) is some(next) { expect next.ending == :broke }
+  }
+
+  expect session.hinted() == undo_hint(3)
+  expect session.respond("help")
+    .has("lands. If you wall all the oil out, it is aimed at other oil.")
 }
