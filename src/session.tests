@@ -808,3 +808,20 @@ test "help warns of walling the oil out, which can leave no move that saves the 
   expect session.respond("help")
     .has("lands. If you wall all the oil out, it is aimed at other oil.")
 }
+
+test "the greeting and help both tell of the spoon and the pours in full, at any sauce" (
+  sauce: Sauce,
+) {
+  var session = Session { game: Game.new(Jug { seed: 0, sauce }), solution: [], plan: [] }
+  paragraph = """
+
+
+    With {sauce} oil in walls the sauce is set, and you can leave by the spoon, (_).
+    Keep a wet thread, ~, open to it. A mark like !4! is where the next pour
+    lands. If you wall all the oil out, it is aimed at other oil.
+
+
+    """
+  expect session.greeting().join("\n").contains(paragraph)
+  expect session.respond("help").join("\n").contains(paragraph)
+}
