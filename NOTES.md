@@ -34,8 +34,8 @@ The rules of play hold of the moves that remain after `undo` or `again`.
     file is touched.
 16. Once a hint has named a move, or after the `undo` that it names, following every hint wins.
 17. The sauce sets exactly when the oil in walls reaches the number that I'm shown.
-18. At 60, every game prints what it did before `--sauce`, except where a hint looks a move ahead.
-    Games that were saved by any earlier version still resume.
+18. At 60, every game prints what it did before `--sauce`, except where a hint looks a move ahead,
+    and for the warning about walling the oil out. Games saved by any earlier version still resume.
 19. A hint never says "no way out" when one move would bring me to where its search finds one.
 
 ## Other rules that a player would notice

@@ -46,6 +46,9 @@ the yolk runs out. Starting or resuming a large sauce can take several seconds.
 Oil takes a step toward you for each of yours, and merges when it meets. A creature that's left
 beside you drinks your yolk.
 
+Walling all the oil out is dangerous. A pour is aimed at least three steps from you, and if no such
+cell has a way to you, it's aimed at other oil. That can break the sauce whatever you do.
+
 | Type, and press Enter | To |
 |-|-|
 | `w`, `a`, `s` or `d` | Go up, left, down or right. A line such as `ddw` stops early when something needs your eye. |

@@ -21,7 +21,7 @@ pub fn rules(sauce: Sauce) -> List<Text> {
   [
     "Oil slides one step toward you for each of yours, and merges when it meets. If one creature grows past {size_limit}, the sauce breaks. One that is left beside you drinks your yolk.",
     "Walk into a large creature, such as B5, to cut it in two. Walk into one of size {largest_small} or less, such as b2, to coat it. That costs 1 yolk, and leaves a wall, #o#, forever.",
-    "With {sauce} oil in walls the sauce is set, and you can leave by the spoon, (_). Keep a wet thread, ~, open to it. A mark like !4! is where the next pour lands.",
+    "With {sauce} oil in walls the sauce is set, and you can leave by the spoon, (_). Keep a wet thread, ~, open to it. A mark like !4! is where the next pour lands. If you wall all the oil out, it is aimed at other oil.",
     "Lemon holds all the oil still for your next {lemon_moves} moves, and leaves your cell sour, *, for good. You can cross a sour cell, and oil can't.",
   ].flat_map(rule => wrapped(rule) + [""])
 }
