@@ -178,6 +178,23 @@ test "a sauce that can't be used is named, and no file is written" with scenario
   })
 }
 
+test "a refused sauce says what to try, and doesn't blame your yolk" with scenarios {
+  (seed, bowls) = each(("7", "bowl 7"), ("", "any of 3 bowls"))
+  with_game(() => {
+    expect run_command("--sauce 118 {seed}", input: "a\n") == CommandResult {
+      exit_code: 2,
+      stderr: "thickening: --sauce: no way was found to win {bowls} at 118. Try another sauce or bowl. Up to 60 always works.\n",
+    }
+  })
+}
+
+test "--help says which sauces may be refused" with scenarios {
+  with_game(() => {
+    help = run_command("--help").stdout.words().list().join(" ")
+    expect help.contains("above 60 may be refused, and one above 100 usually is")
+  })
+}
+
 test "a saved game keeps its sauce, which isn't written at 60" with scenarios {
   (sauce, heading, gauge) =
     each((20, "bowl 7 sauce 20", "##------------ 3/20"), (60, "bowl 7", "-------------- 3/60"))
