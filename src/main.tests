@@ -188,6 +188,13 @@ test "a refused sauce says what to try, and doesn't blame your yolk" with scenar
   })
 }
 
+// Most sauces that are refused take too long to find out here.
+test "any refusal of a sauce names it and the bowl, and says what to try" (why: NoWayOut) {
+  bowls = if why.given_seed is some(seed) { "bowl {seed}" } else { "any of 3 bowls" }
+  advice = "Try another sauce or bowl. Up to 60 always works."
+  expect "{why}" == "no way was found to win {bowls} at {why.sauce}. {advice}"
+}
+
 test "--help says which sauces may be refused" with scenarios {
   with_game(() => {
     help = run_command("--help").stdout.words().list().join(" ")
