@@ -1,9 +1,7 @@
 # Notes
 
 ## Open questions about the spec
-- Should a large sauce come with more yolk? `--sauce` goes up to 120, but 40 yolk can wall 117 oil at
-  most, and wins are found in about half of bowls at 100 and few at 105. Rule 6 outranks that range,
-  so an N for which no win is found in the bowl "can't be used", and is refused.
+None.
 
 ## Rules that must always hold
 The rules of play hold of the moves that remain after `undo` or `again`.

@@ -8,6 +8,7 @@ import ./saved_game { SavedGame }
 import ./session { Session }
 
 // A text-map dungeon inside a bowl of mayonnaise.
+// A sauce above 60 may be refused, and one above 100 usually is.
 data Options {
   seed: u64?,       // which bowl to play; without it, one is picked for you
   save: cli.File?,  // keep the game in FILE, and resume it if FILE exists
@@ -33,11 +34,8 @@ data NoWayOut { given_seed: u64?, sauce: Sauce }
 
 NoWayOut is Shown {
   fn text(self) -> LogLine {
-    if @given_seed is some(seed) {
-      "no way was found to set {@sauce} oil and escape with the yolk that you have, in bowl {seed}"
-    } else {
-      "no way was found to set {@sauce} oil and escape with the yolk that you have, in {picks} bowls"
-    }
+    bowls: LogLine = if @given_seed is some(seed) { "bowl {seed}" } else { "any of {picks} bowls" }
+    "no way was found to win {bowls} at {@sauce}. Try another sauce or bowl. Up to {usual_sauce} always works."
   }
 }
 
