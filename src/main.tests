@@ -126,6 +126,15 @@ test "a file that can't be read or made is an error" with scenarios {
   })
 }
 
+test "a folder is called a folder, and nothing is written" with scenarios {
+  with_game(() => {
+    write_file("games/keep.txt", "mine\n")
+    expect run_command("--save games 7", input: "a\n")
+      == CommandResult { exit_code: 1, stderr: "thickening: \"games\": it's a folder\n" }
+    expect read_file("games/keep.txt") == "mine\n"
+  })
+}
+
 test "a bowl that can't be saved isn't shown" with scenarios {
   line = each("d", "undo", "again")
   with_game(() => {
