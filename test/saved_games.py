@@ -4,6 +4,7 @@ import os
 import pathlib
 import random
 import re
+import socket
 import subprocess
 import tempfile
 
@@ -85,20 +86,34 @@ def check_long_loss(file):
         check_hint_leads_to_win(player)
 
 
-def check_refused(file):
+def check_refused(file, reason):
     run = subprocess.run(
         [PROGRAM, "--save", file], input="w\n", capture_output=True, text=True, timeout=30
     )
     assert (run.returncode, run.stdout) == (1, "") and str(file) in run.stderr, run
+    assert reason in run.stderr, run
 
 
 def check_odd_files(folder):
+    """Tries each kind of thing that FILE can name."""
+    (folder / "games").mkdir()
     os.mkfifo(folder / "pipe")
+    with socket.socket(socket.AF_UNIX) as listener:
+        listener.bind(str(folder / "socket"))
     huge = "bowl 1\n" + "." * 10_000_000 + "\n"
     (folder / "huge").write_text(huge)
-    for name in ["", "pipe", "huge", "nowhere/game"]:
-        check_refused(folder / name)
-    assert (folder / "huge").read_text() == huge
+    for name in ["games", "pipe"]:
+        (folder / f"{name} link").symlink_to(name)
+    reasons = {
+        "it's a folder": ["", ".", "games", "games/", "games/..", "games link"],
+        "it's a pipe, a socket or a device": ["pipe", "pipe link", "socket", os.devnull],
+        "it has a move that the rules refuse": ["huge"],
+        "no such file or folder": ["nowhere/game"],
+    }
+    for reason, names in reasons.items():
+        for name in names:
+            check_refused(os.path.join(folder, name), reason)
+    assert (folder / "huge").read_text() == huge and not any((folder / "games").iterdir())
 
 
 with tempfile.TemporaryDirectory() as scratch:
