@@ -41,8 +41,10 @@ NoWayOut is Shown {
 
 // Returns none if there's no such file, and fails if the file is refused.
 fn resume(file: cli.File, given_seed: u64?, given_sauce: Sauce?) -> Sitting? {
-  // Reading a pipe or a device might never end.
   stat = try io.stat(file.path())
+  if stat.kind is :folder { fail io.error(file.path(), :is_folder) }
+
+  // Reading a pipe or a device might never end.
   if stat.kind is not :file { fail io.error(file.path(), :not_file) }
 
   contents = io.read(file.path())
