@@ -55,8 +55,12 @@ cell has a way to you, it's aimed at other oil. That can break the sauce whateve
 | `.` | Wait. |
 | `l` | Squeeze one of your two wedges of lemon. All oil holds still for three moves, even oil that lands in that time, and your cell turns sour. |
 | `undo` or `undo 5` | Take back your last move, or your last five, even after an ending. A move is one turn, however it was typed. |
-| `hint` | Ask for a move that leads to a win. Once it has named one, as it always does at the start, following every hint wins. If it sees no way out from here or after any one move, or you've lost, it says how far to undo, which can take a few seconds. It can still miss a win, so you may not need to undo that far, or at all. |
+| `hint` | Ask for a move that leads to a win. Once it has named one, as it always does at the start, following every hint wins. If it sees no way out from here or after any one move, or you've lost, it says how far to undo. It can still miss a win, so you may not need to undo that far, or at all. |
 | `notes`, `help`, `again`, `quit` | Reread the naturalist's notes or the rules, restart the bowl, or leave. |
+
+A hint that says how far to undo has searched from each turn on the way back. At 60 that usually
+takes a second or less. At a large sauce it can take a tenth of a second for each move to undo, with
+nothing printed meanwhile: after long games at `--sauce 101`, it has taken 14 to 25 seconds.
 
 Unless you quit, every answer ends with a list of your moves, which warns of any that would lose at
 once. When the game has ended, the list is `[undo] [again] [quit]`.

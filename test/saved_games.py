@@ -17,6 +17,12 @@ LONG_LOSS = (
     "swdddawsadwsd.waaawawdswdd.wsad.adadddaaadaa.wddw..saadaddwsadwddddsadadaa.d.dw..sadadaad"
 )
 
+# Bowl 24 at a sauce of 101, where a hint has to search back through nearly every turn.
+LARGE_LOSS = (
+    "a.adawwddd.wsaaasaaasadwwwaaaadddd.ssdsdsd..wwwawss.aaaasaddw..wwaaaawwsaa.sa.aasdddd.ssadds"
+    "daw.dw.wwdssa..ddwaa.asasaa.addwaswdd.waasadaw...aad....dddwwaaa....ssw...dws.asaw........."
+)
+
 
 class Player(subprocess.Popen):
     def __init__(self, *arguments):
@@ -47,11 +53,13 @@ class Player(subprocess.Popen):
 
 
 def check_hint_leads_to_win(player):
+    """Returns how many moves the hint said to undo."""
     count = re.search(r"can if you undo (\d+)\.", player.say("hint"))[1]
     player.say(f"undo {count}")
     while player.keys():
         player.say(re.search(r"try \[(.)\]", player.say("hint"))[1])
     assert "ESCAPED" in player.answer, player.answer
+    return int(count)
 
 
 def check_lost_game(file, seed, sauce=60):
@@ -84,6 +92,12 @@ def check_long_loss(file):
     with Player("--save", file) as player:
         assert "undo 165." in player.say("hint")
         check_hint_leads_to_win(player)
+
+
+def check_large_loss(file):
+    file.write_text(f"bowl 24 sauce 101\n{LARGE_LOSS}\n")
+    with Player("--save", file) as player:
+        assert check_hint_leads_to_win(player) == 181
 
 
 def check_refused(file, reason):
@@ -119,6 +133,7 @@ def check_odd_files(folder):
 with tempfile.TemporaryDirectory() as scratch:
     check_odd_files(pathlib.Path(scratch))
     check_long_loss(pathlib.Path(scratch, "long"))
+    check_large_loss(pathlib.Path(scratch, "large"))
     for number in [*range(10), 2**64 - 1]:
         check_lost_game(pathlib.Path(scratch, str(number)), number)
     for number, amount in [(1, 10), (7, 20), (30, 65), (17, 105)]:
