@@ -161,8 +161,8 @@ printed, the map, the gauges, the sentences and what's in the list of moves are 
 
 **Hints**
 - A hint names a move whenever there's one, lemon included, after which its search finds a way out.
-  Which move it names, its count of turns, how far it says to undo, and that following it wins, are
-  only tested.
+  The rest is only tested: that typing `hint` prints it, which move it names, its count of turns,
+  how far it says to undo, and that following it wins.
 
 **Checked on every run:** that the bowl can be set and escaped, at your N. Before a bowl is served,
 a search finds winning moves, and they're replayed by the real rules. It's proved that no bowl skips
