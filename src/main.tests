@@ -26,6 +26,169 @@ test "a seed has to be a whole number" with scenarios {
   })
 }
 
+// Returns what's printed after the greeting, with just its turn in place of each map. Indented
+// lines, such as the notebook's, are left out.
+fn replies(arguments: Str, typed: [Str]) -> List<Text> {
+  run = run_command(arguments, input: typed.join("\n"))
+  expect run.exit_code == 0 and run.stderr == ""
+
+  lines = run.stdout.lines()
+  first_prompt = lines.find_where(line => line.starts_with("[")) else panic("no greeting")
+  var kept = List<Text>()
+  for line in lines[first_prompt + 1..] {
+    if line.cut_text("turn     ").1 is some(turn) {
+      kept.push("turn {turn}")
+    } else if line.get(0) is some(first) and (first.is_letter() or first == '[') {
+      kept.push(line)
+    }
+  }
+
+  kept
+}
+
+const every_move = "[w] step  [a] step  [s] step  [d] step  [.] wait  [l] lemon"
+const after_an_ending = "[undo] [again] [quit]"
+
+test "a word stands for a key, in any capitals and with spaces around it" with scenarios {
+  with_game(() => {
+    expect run_command("7", input: "?\n\nWAIT\n Lemon \nL\nlemon\nW a\nnotes\n QUIT \n")
+      == run_command("7", input: "help\nlook\n.\nl\nl\nl\nwa\nnotes\nquit\n")
+  })
+}
+
+test "lemon leaves the list of moves with the last wedge, and is then refused" with scenarios {
+  all_but_lemon = "[w] step  [a] step  [s] step  [d] step  [.] wait"
+  with_game(() => {
+    expect replies("7", [".", "l", "l", "l", "wa", "quit"]) == [
+      "turn 1",
+      "b2 lands without a sound.",
+      every_move,
+      "turn 2",
+      "Lemon. The whole bowl winces.",
+      every_move,
+      "turn 3",
+      "Lemon. The whole bowl winces.",
+      all_but_lemon,
+      "There is only rind left.",
+      all_but_lemon,
+      "turn 4",
+      "You pause, after 1 of 2 moves.",
+      "A shadow overhead: b1 will land on the ! after your next move.",
+      all_but_lemon,
+      "The bowl is quiet again.",
+    ]
+  })
+}
+
+test "a line keeps the moves before one that's refused, and shows the bowl for them"
+    with scenarios {
+  all_but_up = "[a] step  [s] step  [d] step  [.] wait  [l] lemon"
+  with_game(() => {
+    expect replies("1", ["w", "w", "ww", "w", "s", "ww"]) == [
+      "turn 1",
+      "b3 lands without a sound.",
+      every_move,
+      "turn 2",
+      every_move,
+      "turn 3",
+      "The side of the bowl is too steep.",
+      all_but_up,
+      "The side of the bowl is too steep.",
+      all_but_up,
+      "turn 4",
+      every_move,
+      "turn 5",
+      "The side of the bowl is too steep.",
+      "A shadow overhead: b1 will land on the ! after your next move.",
+      all_but_up,
+    ]
+  })
+}
+
+test "a cut with no room isn't listed, and takes no turn" with scenarios {
+  moves = "[a] step  [d] step  [.] wait  [l] lemon"
+  with_game(() => {
+    write_file("game.txt", "bowl 1\nsddsa..sddww.awdaa\n")
+    expect replies("--save game.txt", ["w", "look"])
+      == ["There is no wet cell beside it for the other half.", moves, "turn 18", moves]
+  })
+}
+
+test "each refusal repeats the warning, and a sealed bowl can be started again" with scenarios {
+  moves = "[a] coat b3 (SEALS you in)  [.] wait  [l] lemon"
+  with_game(() => {
+    write_file("game.txt", "bowl 1\nwddwdw.ds.\n")
+    expect replies("--save game.txt", ["w", "s", "d", "a", "a", "again"]) == [
+      "The side of the bowl is too steep.",
+      moves,
+      "The wall looks at you, and stays where it is.",
+      moves,
+      "The side of the bowl is too steep.",
+      moves,
+      "turn 11",
+      "You coat b3. It pales, and goes on watching.",
+      "The last wet thread to the spoon closes. You beat every one of these walls,",
+      "and they will keep you company. You are SEALED IN.",
+      after_an_ending,
+      "This bowl is finished.",
+      after_an_ending,
+      "turn 0",
+      "A shadow overhead: b3 will land on the ! after your next move.",
+      every_move,
+    ]
+  })
+}
+
+test "once the sauce has broken, a move is refused but a hint is given" with scenarios {
+  with_game(() => {
+    write_file("game.txt", "bowl 2\ndasssddwda.ddwwwwsaa.\n")
+    expect replies("--save game.txt", ["d.", ".", "w", "hint"]) == [
+      "turn 22",
+      "You pause, after 1 of 2 moves.",
+      "[w] step  [a] step  [s] step  [d] step  [.] wait (BREAKS the sauce)  [l] lemon",
+      "turn 23",
+      "Oil meets oil, and is B11.",
+      "One creature has grown to 11. A shine spreads across the bowl, and nothing",
+      "holds. The sauce has BROKEN.",
+      after_an_ending,
+      "This bowl is finished.",
+      after_an_ending,
+      "The naturalist can see no way out from here, but can if you undo 1.",
+      after_an_ending,
+    ]
+  })
+}
+
+test "the last hint counts 1 turn, and the rest of a line is dropped at the spoon" with scenarios {
+  keys = "aaad.saddddsaw.awddddsdwaa.wd.ddwdssa.dwa....sdwaawaa.sa.....sssaasw..dddd.wwwad.asaaaaawadasddd.sdadasss..w.wswaa.wsaaaaaadawaaawwwdddsdaas"
+  with_game(() => {
+    write_file("game.txt", "bowl 7\n{keys}\n")
+    expect replies("--save game.txt", ["hint", "a.", "hint"]) == [
+      "The naturalist whispers: try [a]. I know a way out in 1 turn.",
+      "[w] step  [a] ESCAPE  [s] step  [d] step  [.] wait  [l] lemon",
+      "turn 141",
+      "The spoon lifts, and you with it. Below, every wall turns to watch you go. You",
+      "ESCAPED in 141 turns, with 15 yolk left.",
+      after_an_ending,
+      "This bowl is finished.",
+      after_an_ending,
+    ]
+  })
+}
+
+test "the largest seed is shown in full, and undo reaches its first turn" with scenarios {
+  seed = "18446744073709551615"
+  with_game(() => {
+    expect run_command(seed).stdout.contains("bowl     {seed}\n")
+    expect replies(seed, ["a", ".", "undo 02"]).last_items(4) == [
+      "turn 0",
+      "You take back 2 moves.",
+      "A shadow overhead: b1 will land on the ! after your next move.",
+      every_move,
+    ]
+  })
+}
+
 fn is_refusal(run: CommandResult, file: Str) -> Bool {
   run.exit_code == 1 and run.stdout == "" and run.stderr.contains(file)
 }
@@ -115,6 +278,16 @@ test "a refused file is named, and left as it was" with scenarios {
     write_file("bad.txt", contents)
     expect is_refusal(run_command("--save bad.txt {seed}", input: "s\n"), "bad.txt")
     expect read_file("bad.txt") == contents
+  })
+}
+
+test "a file that spells out the usual sauce isn't a saved game" with scenarios {
+  contents = "bowl 7 sauce 60\naaa\n"
+  with_game(() => {
+    write_file("game.txt", contents)
+    run = run_command("--save game.txt", input: "a\n")
+    expect is_refusal(run, "game.txt") and run.stderr.contains("it isn't a saved game")
+    expect read_file("game.txt") == contents
   })
 }
 
