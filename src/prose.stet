@@ -13,9 +13,13 @@ pub fn wrapped(text: Str, indent: Str = "") -> List<Text> {
   rows.map(row => indent + row)
 }
 
-pub const opening = """
-  You are a speck of yolk, @, in a wide and quiet bowl. Something is being poured in from above.
-  """
+pub fn opening() -> List<Text> {
+  title: List<Text> = ["THE THICKENING", ""]
+  scene = """
+    You are a speck of yolk, @, in a wide and quiet bowl. Something is being poured in from above.
+    """
+  title + wrapped(scene) + [""]
+}
 
 pub fn rules(sauce: Sauce) -> List<Text> {
   [
@@ -25,6 +29,15 @@ pub fn rules(sauce: Sauce) -> List<Text> {
     "Lemon holds all the oil still for your next {lemon_moves} moves, and leaves your cell sour, *, for good. You can cross a sour cell, and oil can't.",
   ].flat_map(rule => wrapped(rule) + [""])
 }
+
+pub const commands: List<Text> = [
+  "  w a s d  go up, left, down or right    .  wait    l  squeeze lemon",
+  "  Several on a line, as in ddw, stop early when something needs your eye.",
+  "  hint    notes  reread the notebook    again  restart this bowl    help    quit",
+  "  undo  take back a move    undo 5  take back five",
+]
+
+pub fn help(sauce: Sauce) -> List<Text> { rules(sauce) + commands }
 
 pub fn event(event: Event) -> Text {
   match event {
@@ -52,6 +65,12 @@ pub fn hint(key: Char, turns: Int) -> Text {
   "The naturalist whispers: try [{key}]. I know a way out in {turns.with_noun("turn", "turns")}."
 }
 
+pub fn hint_to_undo(count: Int) -> Text {
+  "The naturalist can see no way out from here, but can if you undo {count}."
+}
+
+pub fn pause(played: Int, typed: Int) -> Text { "You pause, after {played} of {typed} moves." }
+
 pub fn taken_back(count: Int) -> Text { "You take back {count.with_noun("move", "moves")}." }
 
 pub fn back_at(turn: Int) -> Text { "You are back at turn {turn}." }
@@ -65,9 +84,7 @@ pub const shut_in = "The walls leave you only the spoon, too soon. You could sta
 
 pub const unknown_word = "The bowl doesn't know that word. Try w, a, s, d, ., l or help."
 
-pub fn hint_to_undo(count: Int) -> Text {
-  "The naturalist can see no way out from here, but can if you undo {count}."
-}
+pub const farewell = "The bowl is quiet again."
 
 pub table refusal(reason: Refusal) -> Str {
   :game_over      => "This bowl is finished."

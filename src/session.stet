@@ -41,13 +41,6 @@ fn parse_count(text: Str) -> MoveCount? {
   MoveCount.of(try text.trim_chars(" ").bytes.parse_size_clamped(10))
 }
 
-const commands: List<Text> = [
-  "  w a s d  go up, left, down or right    .  wait    l  squeeze lemon",
-  "  Several on a line, as in ddw, stop early when something needs your eye.",
-  "  hint    notes  reread the notebook    again  restart this bowl    help    quit",
-  "  undo  take back a move    undo 5  take back five",
-]
-
 // The game that the moves give from the first turn, or none if the rules refuse one of them.
 spec fn game_after(jug: Jug, moves: [Move]) -> Game? {
   last = moves.last() else return Game.new(jug)
@@ -108,14 +101,8 @@ pub fn Session.greeting(edit self) -> List<Text> {
   claim @game == old @game and announces(result, @game)
   claim result.last() == @prompt()
 
-  title: List<Text> = ["THE THICKENING", ""]
   story: List<Text> = if @game.turn > 0 { [prose.back_at(@game.turn)] } else { [] }
-  title
-    + prose.wrapped(prose.opening)
-    + [""]
-    + prose.rules(@game.jug.sauce)
-    + commands
-    + @screen(story)
+  prose.opening() + prose.help(@game.jug.sauce) + @screen(story)
 }
 
 pub fn Session.respond(edit self, line: Str) -> List<Text> {
@@ -172,14 +159,14 @@ pub fn Session.respond(edit self, line: Str) -> List<Text> {
     :look => @screen([])
     :hint => [@hint(), @prompt()]
     :notes => @met.flat_map(species => prose.field_note(species)) + [@prompt()]
-    :help => prose.rules(@game.jug.sauce) + commands + [@prompt()]
+    :help => prose.help(@game.jug.sauce) + [@prompt()]
     :again => {
       @go_back_to(0)
       @screen([])
     }
     :quit => {
       @has_quit = true
-      ["The bowl is quiet again."]
+      [prose.farewell]
     }
   }
 }
@@ -240,7 +227,7 @@ fn Session.play(edit self, moves: [Move]) -> List<Text> {
     }
 
     if index > 0 and needs_a_look(@game, move) {
-      story.push("You pause, after {index} of {moves.size} moves.")
+      story.push(prose.pause(played: index, typed: moves.size))
       break
     }
 

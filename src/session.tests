@@ -39,7 +39,7 @@ test "help and an unknown word end with the list of moves, and its warnings" {
     (1, "wddwdw.ds.a", "[undo] [again] [quit]"),
   )
   var session = opened_with(u64(seed), keys)
-  expect session.respond("help") == prose.rules(60) + commands + [moves]
+  expect session.respond("help") == prose.rules(60) + prose.commands + [moves]
   for slip in ["q", "wx", "xyz"] { expect session.respond(slip) == [unknown_word, moves] }
 }
 
