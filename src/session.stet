@@ -1,45 +1,13 @@
 // One player's conversation with the game: a line comes in, and some lines go out.
 import ./bowl { Bowl }
+import ./command { MoveCount, parse, spells }
 import ./game { Event, Game, Move, has_only_spoon }
 import ./jug { Jug }
-import ./notation { Key, key_for, parse_moves }
+import ./notation { Key, key_for }
 import ./prose
 import ./search
 import ./species { Species }
 import ./view
-
-type MoveCount = Int where it >= 1
-type Command = moves(List<Move>) | undo(MoveCount) | look | hint | notes | help | again | quit
-
-// The line is this whole word, give or take capitals and the spaces around it.
-spec fn spells(line: Str, word: Str) -> Bool { line.trim().lower_ascii() == word }
-
-// Returns none unless the whole line makes sense, so that a slip plays no part of it.
-fn parse(line: Str) -> Command? {
-  // A command that gives up the game has to be typed in full.
-  claim (result is some(:quit)) == spells(line, "quit")
-  claim (result is some(:again)) == spells(line, "again")
-
-  text = line.trim().lower_ascii()
-  if text.strip_prefix("undo ") is some(count) { return :undo(try parse_count(count)) }
-  match text {
-    "" | "look" => :look
-    "lemon" => :moves([:squeeze])
-    "wait" => :moves([:wait])
-    "undo" => :undo(1)
-    "hint" => :hint
-    "notes" => :notes
-    "help" | "?" => :help
-    "again" => :again
-    "quit" => :quit
-    else => :moves(try parse_moves(text))
-  }
-}
-
-// A count that's too large to hold is still a count, and more than any game's moves.
-fn parse_count(text: Str) -> MoveCount? {
-  MoveCount.of(try text.trim_chars(" ").bytes.parse_size_clamped(10))
-}
 
 // The game that the moves give from the first turn, or none if the rules refuse one of them.
 spec fn game_after(jug: Jug, moves: [Move]) -> Game? {

@@ -1,6 +1,7 @@
 import ./game { Ending }
 import ./grid
 import ./jug { Sauce }
+import ./notation { parse_moves }
 
 // Skips the search for a solution, which most tests don't need.
 fn first_draft(seed: u64) -> Session {
@@ -17,9 +18,6 @@ fn answer(lines: [Str], last: Str) -> Text {
   var session = after(lines)
   session.respond(last).join(" ")
 }
-
-expect parse(" W a.") == :moves([:go(:up), :go(:left), :wait])
-expect parse("QUIT") == :quit and parse("") == :look
 
 test "a slip, a look or a call for help costs nothing" {
   line = each("wx", "ddé", "north", "lemno", "", "look", "hint", "help", "\t")
@@ -606,30 +604,6 @@ test "a seed's pours are the ones that it has always had, to the end of a game" 
 }
 
 const too_few_moves = "There aren't that many moves to take back."
-
-test "undo's count is digits after spaces, and at least 1" {
-  expect parse("undo") == :undo(1) and parse("undo ") == :undo(1)
-  expect parse(" UNDO  2 ") == :undo(2) and parse("undo {"0".repeat(30)}12") == :undo(12)
-
-  slip = each(
-    "undo 0",
-    "undo 00",
-    "undo x",
-    "undo2",
-    "undo -1",
-    "undo +1",
-    "undo 1 2",
-    "undo 1.",
-    "undo\t1",
-    "undo \t1",
-    "undo ٢",
-    "undo 99999999999999999999999x",
-    "und",
-    "u",
-    "undo undo",
-  )
-  expect parse(slip) is none
-}
 
 test "the commands end with undo, in the greeting and in help" {
   var session = first_draft(1)
