@@ -1,13 +1,13 @@
 // One player's conversation with the game: a line comes in, and some lines go out.
 import ./bowl { Bowl }
 import ./command { MoveCount, parse, spells }
-import ./game { Event, Game, Move, has_only_spoon }
+import ./game { Event, Game, Move }
 import ./jug { Jug }
 import ./notation { Key, key_for }
 import ./prose
+import ./screen { announces }
 import ./search
 import ./species { Species }
-import ./view
 
 // The game that the moves give from the first turn, or none if the rules refuse one of them.
 spec fn game_after(jug: Jug, moves: [Move]) -> Game? {
@@ -49,11 +49,6 @@ pub fn Session.resume(bowl: Bowl, moves: [Move]) -> Session? {
   session
 }
 
-// The lines announce the pour that's coming, if there is one.
-spec fn announces(lines: [Text], game: Game) -> Bool {
-  if game.ending is none and game.announced is some(pour) { lines.has(prose.announcement(pour)) }
-}
-
 // No oil has come into the bowl since `shown`, other than the pour that was announced then. That
 // one lands on the very next turn, so no other of its size can pass for it.
 spec fn has_only_pour_of(shown: Game, game: Game) -> Bool {
@@ -70,7 +65,7 @@ pub fn Session.greeting(edit self) -> List<Text> {
   claim result.last() == @prompt()
 
   story: List<Text> = if @game.turn > 0 { [prose.back_at(@game.turn)] } else { [] }
-  prose.opening() + prose.help(@game.jug.sauce) + @screen(story)
+  prose.opening() + prose.help(@game.jug.sauce) + @show(story)
 }
 
 pub fn Session.respond(edit self, line: Str) -> List<Text> {
@@ -122,15 +117,15 @@ pub fn Session.respond(edit self, line: Str) -> List<Text> {
     :undo(count) if count > @game.turn => [prose.too_few_moves, @prompt()]
     :undo(count) => {
       @go_back_to(@game.turn - count)
-      @screen([prose.taken_back(count)])
+      @show([prose.taken_back(count)])
     }
-    :look => @screen([])
+    :look => @show([])
     :hint => [@hint(), @prompt()]
     :notes => @met.flat_map(species => prose.field_note(species)) + [@prompt()]
     :help => prose.help(@game.jug.sauce) + [@prompt()]
     :again => {
       @go_back_to(0)
-      @screen([])
+      @show([])
     }
     :quit => {
       @has_quit = true
@@ -209,7 +204,7 @@ fn Session.play(edit self, moves: [Move]) -> List<Text> {
     if @game.ending is not none { break }
   }
 
-  @screen(story)
+  @show(story)
 }
 
 // A move that was typed ahead is held back if a pour hasn't been shown yet, or if it would strike a
@@ -275,42 +270,6 @@ fn Session.moves_since_way_out(self) -> MoveCount {
   panic("every bowl has a way out from its first turn")
 }
 
-fn Session.screen(edit self, story: [Text]) -> List<Text> {
-  claim @game == old @game and announces(result, @game)
-  claim result.last() == @prompt()
+fn Session.show(edit self, story: [Text]) -> List<Text> { screen.lay_out(@game, story, edit @met) }
 
-  // While you're shut in, the line above the list of moves says so.
-  claim if has_only_spoon(@game) {
-    result.size >= 2 and result[result.size - 2] == prose.shut_in
-  }
-
-  var lines: List<Text> = [""]
-  lines.append(view.bowl(@game))
-  if not story.is_empty() { lines.append(prose.wrapped(story.join(" "))) }
-  if @game.ending is some(ending) {
-    lines.append(prose.wrapped(prose.ending(ending, @game)))
-  } else if @game.announced is some(pour) {
-    lines.push(prose.announcement(pour))
-    if not @met.has(pour.drop.species) {
-      @met.push(pour.drop.species)
-      lines.append(prose.field_note(pour.drop.species))
-    }
-  }
-
-  if @game.ending is none and not @game.has_yolk_to_set() { lines.push(prose.too_little_yolk) }
-  if @game.is_shut_in() { lines.push(prose.shut_in) }
-  lines + [@prompt()]
-}
-
-// Lists the moves that can be made, and warns of any that would lose at once or shut you in.
-fn Session.prompt(self) -> Text {
-  if @game.ending is not none { return "[undo] [again] [quit]" }
-  var choices = List<Text>()
-  for key in Key.all {
-    action = @game.action_for(key.move) catch _ { continue }
-    warning = prose.warning(@game, key.move)
-    choices.push("[{key.letter}] {prose.action(action, @game)}{warning}")
-  }
-
-  choices.join("  ")
-}
+fn Session.prompt(self) -> Text { screen.prompt(@game) }

@@ -2,6 +2,7 @@ import ./game { Ending }
 import ./grid
 import ./jug { Sauce }
 import ./notation { parse_moves }
+import ./view
 
 // Skips the search for a solution, which most tests don't need.
 fn first_draft(seed: u64) -> Session {
