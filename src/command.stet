@@ -2,7 +2,7 @@
 import ./game { Move }
 import ./notation { parse_moves }
 
-pub type MoveCount = Int where it >= 1
+type MoveCount = Int where it >= 1
 pub type Command = moves(List<Move>) | undo(MoveCount) | look | hint | notes | help | again | quit
 
 // The line is this whole word, give or take capitals and the spaces around it.

@@ -13,6 +13,9 @@ const tried_moves: List<Move> = [:wait, :go(:up), :go(:left), :go(:down), :go(:r
 // A winning game of the usual sauce takes about a third as long as this.
 const longest_search = 300
 
+// Moves that win from some turn.
+pub type WayOut = List<Move> where it.size > 0
+
 data Line { game: Game, moves: List<Move>, promise: Int }
 
 // Returns the cuts and coats that it takes to turn a creature of this size into walls.
@@ -82,7 +85,7 @@ fn continuations_of(beam: [Line]) -> List<Line> {
 }
 
 // `beam_width` is how many games are kept after each turn.
-pub fn winning_moves(start: Game, beam_width: Size) -> List<Move>? {
+pub fn winning_moves(start: Game, beam_width: Size) -> WayOut? {
   // A hint may ask about a hundred such turns in a row. Only the start is tested, since dropping
   // such lines from the beam would change which others it keeps, and so which bowls are dealt.
   if not start.has_yolk_to_set() { return none }

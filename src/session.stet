@@ -1,12 +1,11 @@
 // One player's conversation with the game: a line comes in, and some lines go out.
 import ./bowl { Bowl }
-import ./command { MoveCount, parse, spells }
+import ./command { parse, spells }
 import ./game { Event, Game, Move }
+import ./hints { Guide }
 import ./jug { Jug }
-import ./notation { Key, key_for }
 import ./prose
 import ./screen { announces }
-import ./search
 import ./species { Species }
 
 // The game that the moves give from the first turn, or none if the rules refuse one of them.
@@ -19,9 +18,7 @@ pub type Session {
   game: Game,
   // The moves that have been played and not given up, one for each turn.
   pub readonly moves: List<Move> = [],
-  solution: List<Move>,
-  // Moves that are known to win from here. It's empty once the player has gone another way.
-  plan: List<Move>,
+  guide: Guide,
   // The species whose notes have been shown. A restart doesn't clear it.
   met: List<Species> = [],
   pub readonly has_quit: Bool = false,
@@ -33,7 +30,7 @@ pub fn Session.new(bowl: Bowl) -> Session {
   // You play the very bowl that was checked, from its first turn.
   claim result.game == Game.new(bowl.jug)
 
-  Session { game: Game.new(bowl.jug), solution: bowl.solution, plan: bowl.solution }
+  Session { game: Game.new(bowl.jug), guide: Guide.new(bowl.solution) }
 }
 
 // Returns none if the rules refuse one of the moves.
@@ -120,7 +117,7 @@ pub fn Session.respond(edit self, line: Str) -> List<Text> {
       @show([prose.taken_back(count)])
     }
     :look => @show([])
-    :hint => [@hint(), @prompt()]
+    :hint => [@guide.hint(@game, @moves), @prompt()]
     :notes => @met.flat_map(species => prose.field_note(species)) + [@prompt()]
     :help => prose.help(@game.jug.sauce) + [@prompt()]
     :again => {
@@ -138,7 +135,7 @@ pub fn Session.respond(edit self, line: Str) -> List<Text> {
 fn Session.play_turn(edit self, move: Move) -> List<Event> {
   events = @game.play(move)
   @moves.push(move)
-  if @plan.first() == move { _ = @plan.remove(0) } else { @plan.clear() }
+  @guide.follow(move)
   events
 }
 
@@ -151,7 +148,7 @@ fn Session.go_back_to(edit self, turn: Size) {
   kept = copy @moves[..turn]
   @game = Game.new(@game.jug)
   @moves = []
-  @plan = @solution
+  @guide.restart()
   for move in kept {
     _ = @play_turn(move) catch _ { panic("a move that was played once is refused") }
   }
@@ -216,58 +213,6 @@ fn needs_a_look(game: Game, move: Move) -> Bool {
     or action is :coat(_) | :cut(_, _) | :squeeze
     or next.yolk < game.yolk
     or next.ending is some(ending) and ending != :escaped
-}
-
-// A hint can afford a wider search than dealing does, since it needs only one.
-const hint_beam_width = 100
-
-// You can make the move, and a hint's search then finds a way out.
-spec fn leads_to_way_out(game: Game, move: Move) -> Bool {
-  game.after(move) is some(next) and search.winning_moves(next, hint_beam_width) is not none
-}
-
-fn Session.hint(edit self) -> Text {
-  // A hint never gives up when any move, even lemon, leads to a way out.
-  claim if any move: Move { leads_to_way_out(@game, move) } {
-    @plan.first() is some(first) and result == prose.hint(key_for(first).letter, @plan.size)
-  }
-
-  if @game.ending is some(:escaped) { return prose.refusal(:game_over) }
-  if @find_way_out() is none { @plan = way_out_after_a_move(@game) else [] }
-  move = @plan.first() else return prose.hint_to_undo(@moves_since_way_out())
-  prose.hint(key_for(move).letter, @plan.size)
-}
-
-// The search can miss a win at one turn and find it at the next. So this returns the first listed
-// move after which it finds one, and then the moves that it found.
-fn way_out_after_a_move(game: Game) -> List<Move>? {
-  claim if any move: Move { leads_to_way_out(game, move) } { result is some([_, ..]) }
-
-  for key in Key.all {
-    next = game.after(key.move) else continue
-    if search.winning_moves(next, hint_beam_width) is some(rest) { return [key.move] + rest }
-  }
-
-  none
-}
-
-// Returns the plan's first move, after searching for a plan if there isn't one.
-fn Session.find_way_out(edit self) -> Move? {
-  if @plan.is_empty() { @plan = search.winning_moves(@game, hint_beam_width) else [] }
-  @plan.first()
-}
-
-// Every turn has to be tried in order, since the search can miss a win at one turn and find it at
-// the next. Looking a move ahead from each might save some undoing, but would take up to seven
-// searches a turn, and the wait is long already.
-fn Session.moves_since_way_out(self) -> MoveCount {
-  var earlier = copy self
-  for count in 1..=@game.turn {
-    earlier.go_back_to(@game.turn - count)
-    if earlier.find_way_out() is not none { return count }
-  }
-
-  panic("every bowl has a way out from its first turn")
 }
 
 fn Session.show(edit self, story: [Text]) -> List<Text> { screen.lay_out(@game, story, edit @met) }

@@ -1,12 +1,12 @@
 import ./game { Ending }
 import ./grid
 import ./jug { Sauce }
-import ./notation { parse_moves }
+import ./notation { Key, key_for, parse_moves }
 import ./view
 
 // Skips the search for a solution, which most tests don't need.
 fn first_draft(seed: u64) -> Session {
-  Session { game: Game.new(Jug { seed }), solution: [], plan: [] }
+  Session { game: Game.new(Jug { seed }), guide: Guide.new([]) }
 }
 
 fn after(lines: [Str]) -> Session {
@@ -341,10 +341,10 @@ test "following the hints wins: from the start, after a restart, and after going
   expect session.game.ending == :escaped and session.respond("hint")[0] == "This bowl is finished."
 
   _ = session.respond("again")
-  expect session.plan == session.solution
+  expect session.guide.plan == session.guide.solution
 
   _ = session.respond("lemon")
-  expect session.plan.is_empty()
+  expect session.guide.plan is none
   follow_hints(edit session)
   expect session.game.ending == :escaped
 }
@@ -461,7 +461,7 @@ test "going back onto the first turn's way out gets its hints again" {
   var session = opened_with(7, "aaad.sadddd")
   before = session
   for line in ["l", "hint", ".", "undo 2"] { _ = session.respond(line) }
-  expect session.plan == before.plan
+  expect session.guide.plan == before.guide.plan
   expect session.hinted() == "The naturalist whispers: try [s]. I know a way out in 130 turns."
 }
 
@@ -763,7 +763,7 @@ test "the sauce sets at the number shown, which undo and again keep, and the hin
 
 test "too little yolk goes by the sauce" {
   (sauce, least_yolk) = each((10, 5), (90, 31))
-  var session = Session { game: Game.new(Jug { seed: 0, sauce }), solution: [], plan: [] }
+  var session = Session { game: Game.new(Jug { seed: 0, sauce }), guide: Guide.new([]) }
   while session.game.after(:wait)?.ending is none {
     was_told = session.respond(".").has(prose.too_little_yolk)
     expect was_told == (session.game.yolk < least_yolk)
@@ -787,7 +787,7 @@ test "help warns of walling the oil out, which can leave no move that saves the 
 test "the greeting and help both tell of the spoon and the pours in full, at any sauce" (
   sauce: Sauce,
 ) {
-  var session = Session { game: Game.new(Jug { seed: 0, sauce }), solution: [], plan: [] }
+  var session = Session { game: Game.new(Jug { seed: 0, sauce }), guide: Guide.new([]) }
   paragraph = """
 
 
