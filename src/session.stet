@@ -77,12 +77,13 @@ pub fn Session.respond(edit self, line: Str) -> List<Text> {
   claim @game.jug == old @game.jug
   claim if spells(line, "again") { @game == Game.new(old @game.jug) }
 
-  // A line's first move is played if it can be, and only that one can cost anything or lose.
+  // If a line's first move is allowed, the line pours and costs just what that move would, and
+  // loses only if that move would. That the moves are played as they were typed is only tested.
   claim if parse(line) is some(:moves([move, ..])) and (old @game).after(move) is some(first) {
     is_at_no_cost(first, @game)
   }
 
-  // If it can't be, none of the line is.
+  // If it's refused, the line leaves the game as it was.
   claim if parse(line) is some(:moves([move, ..])) and (old @game).after(move) is none {
     @game == old @game
   }
