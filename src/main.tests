@@ -3,6 +3,9 @@ import server/scenarios {
   CommandResult, HostProcess, becomes_true, read_file, run_command, set_disk_fault, start_command,
   write_file,
 }
+import ./recordings {
+  Recording, broken_by_a_merge, no_room_to_cut, sealed_in_a_corner, won_by_hints,
+}
 
 fn with_game(scene: fn()) { scenarios.run(main, autostart: false, scene) }
 
@@ -44,6 +47,12 @@ fn replies(arguments: Str, typed: [Str]) -> List<Text> {
   }
 
   kept
+}
+
+fn file_of(recording: Recording) -> Text {
+  require recording.sauce == 60
+
+  "bowl {recording.seed}\n{recording.keys}\n"
 }
 
 const every_move = "[w] step  [a] step  [s] step  [d] step  [.] wait  [l] lemon"
@@ -108,7 +117,7 @@ test "a line keeps the moves before one that's refused, and shows the bowl for t
 test "a cut with no room isn't listed, and takes no turn" with scenarios {
   moves = "[a] step  [d] step  [.] wait  [l] lemon"
   with_game(() => {
-    write_file("game.txt", "bowl 1\nsddsa..sddww.awdaa\n")
+    write_file("game.txt", file_of(no_room_to_cut))
     expect replies("--save game.txt", ["w", "look"])
       == ["There is no wet cell beside it for the other half.", moves, "turn 18", moves]
   })
@@ -117,7 +126,7 @@ test "a cut with no room isn't listed, and takes no turn" with scenarios {
 test "each refusal repeats the warning, and a sealed bowl can be started again" with scenarios {
   moves = "[a] coat b3 (SEALS you in)  [.] wait  [l] lemon"
   with_game(() => {
-    write_file("game.txt", "bowl 1\nwddwdw.ds.\n")
+    write_file("game.txt", file_of(sealed_in_a_corner.before_last_move()))
     expect replies("--save game.txt", ["w", "s", "d", "a", "a", "again"]) == [
       "The side of the bowl is too steep.",
       moves,
@@ -141,7 +150,7 @@ test "each refusal repeats the warning, and a sealed bowl can be started again" 
 
 test "once the sauce has broken, a move is refused but a hint is given" with scenarios {
   with_game(() => {
-    write_file("game.txt", "bowl 2\ndasssddwda.ddwwwwsaa.\n")
+    write_file("game.txt", file_of(broken_by_a_merge.until(21)))
     expect replies("--save game.txt", ["d.", ".", "w", "hint"]) == [
       "turn 22",
       "You pause, after 1 of 2 moves.",
@@ -160,9 +169,8 @@ test "once the sauce has broken, a move is refused but a hint is given" with sce
 }
 
 test "the last hint counts 1 turn, and the rest of a line is dropped at the spoon" with scenarios {
-  keys = "aaad.saddddsaw.awddddsdwaa.wd.ddwdssa.dwa....sdwaawaa.sa.....sssaasw..dddd.wwwad.asaaaaawadasddd.sdadasss..w.wswaa.wsaaaaaadawaaawwwdddsdaas"
   with_game(() => {
-    write_file("game.txt", "bowl 7\n{keys}\n")
+    write_file("game.txt", file_of(won_by_hints.before_last_move()))
     expect replies("--save game.txt", ["hint", "a.", "hint"]) == [
       "The naturalist whispers: try [a]. I know a way out in 1 turn.",
       "[w] step  [a] ESCAPE  [s] step  [d] step  [.] wait  [l] lemon",
@@ -240,7 +248,7 @@ test "the file has the remaining moves by the time of each answer" with scenario
     player = greeted("1 --save game.txt")
     expect read_file("game.txt") == "bowl 1\n\n"
 
-    keys = "wddwdw.ds.a"
+    keys = sealed_in_a_corner.keys[..]
     for turn in 1..=keys.size {
       say(player, keys[turn - 1..turn])
       expect read_file("game.txt") == "bowl 1\n{keys[..turn]}\n"
@@ -267,7 +275,7 @@ test "a refused file is named, and left as it was" with scenarios {
     ("", ""),
     ("7", "bowl 7\nal"),
     ("", "bowl 7\nwwww\n"),
-    ("", "bowl 1\nwddwdw.ds.a.\n"),
+    ("", file_of(sealed_in_a_corner.then("."))),
     ("--sauce 60", "bowl 7 sauce 20\n\n"),
     ("--sauce 20", "bowl 7\n\n"),
     ("", "bowl 1 sauce 120\n\n"),

@@ -2,47 +2,72 @@ import ./game { Ending }
 import ./grid
 import ./jug { Sauce }
 import ./notation { Key, key_for, parse_moves }
+import ./recordings {
+  Recording, broken_by_a_merge, escaped_under_a_pour, no_room_to_cut, sealed_in_a_corner,
+  shut_in_after_a_glint, shut_in_early, spent_by_waiting, won_by_hints,
+}
 import ./view
 
-// Skips the search for a solution, which most tests don't need.
-fn first_draft(seed: u64) -> Session {
-  Session { game: Game.new(Jug { seed }), guide: Guide.new([]) }
+fn bowl_of(recording: Recording) -> Bowl {
+  bowl.deal(recording.seed).with_sauce(recording.sauce) else panic("the sauce is refused")
 }
 
-fn after(lines: [Str]) -> Session {
-  var session = first_draft(1)
+// Deals the bowl, greets you, and types the keys, one to a line.
+pub fn played(recording: Recording) -> Session {
+  var session = Session.new(bowl_of(recording))
+  _ = session.greeting()
+  after_keys(session, recording.keys)
+}
+
+// The same game as it comes back from a file, before its greeting.
+pub fn resumed(recording: Recording) -> Session {
+  moves = parse_moves(recording.keys) else panic("a key isn't a move")
+  Session.resume(bowl_of(recording), moves) else panic("a move is refused")
+}
+
+// Skips dealing, which is too slow for a test of many seeds. So this may not be the seed's real
+// bowl, and its hints start with no way out.
+pub fn first_draft(seed: u64, sauce: Sauce = 60) -> Session {
+  Session { game: Game.new(Jug { seed, sauce }), guide: Guide.new([]) }
+}
+
+pub fn after(take session: Session, lines: [Str]) -> Session {
   for line in lines { _ = session.respond(line) }
   session
 }
 
-fn answer(lines: [Str], last: Str) -> Text {
-  var session = after(lines)
-  session.respond(last).join(" ")
+pub fn after_keys(take session: Session, keys: Str) -> Session {
+  for key in keys.chars { _ = session.respond("{key}") }
+  session
 }
 
 test "a slip, a look or a call for help costs nothing" {
+  start = first_draft(1)
   line = each("wx", "ddé", "north", "lemno", "", "look", "hint", "help", "\t")
-  expect after([".", line]).game == after(["."]).game
+  expect after(start, [".", line]).game == after(start, ["."]).game
 }
 
 test "q, which is next to w and a, doesn't throw the game away" {
-  expect not after([".", "q"]).has_quit
+  expect not after(first_draft(1), [".", "q"]).has_quit
 }
 
 const unknown_word = "The bowl doesn't know that word. Try w, a, s, d, ., l or help."
 
 test "help and an unknown word end with the list of moves, and its warnings" {
-  (seed, keys, moves) = each(
-    (7, "", "[w] step  [a] step  [s] step  [d] step  [.] wait  [l] lemon"),
-    (1, "wddwdw.ds.", "[a] coat b3 (SEALS you in)  [.] wait  [l] lemon"),
-    (1, "wddwdw.ds.a", "[undo] [again] [quit]"),
+  (recording, moves) = each(
+    (Recording(7), "[w] step  [a] step  [s] step  [d] step  [.] wait  [l] lemon"),
+    (sealed_in_a_corner.before_last_move(), "[a] coat b3 (SEALS you in)  [.] wait  [l] lemon"),
+    (sealed_in_a_corner, "[undo] [again] [quit]"),
   )
-  var session = opened_with(u64(seed), keys)
+  var session = played(recording)
   expect session.respond("help") == prose.rules(60) + prose.commands + [moves]
   for slip in ["q", "wx", "xyz"] { expect session.respond(slip) == [unknown_word, moves] }
 }
 
-test "a line of moves plays them in order" { expect after(["wa"]).game == after(["w", "a"]).game }
+test "a line of moves plays them in order" {
+  start = first_draft(1)
+  expect after(start, ["wa"]).game == after(start, ["w", "a"]).game
+}
 
 test "a line of moves never runs past an announcement, or costs anything unseen" (
   seed: u8,
@@ -106,14 +131,14 @@ test "whatever a line pours was shown, in words and on the map, before it was ty
 }
 
 test "a line of moves stops short of breaking the sauce, which a move of its own can do" {
-  var session = opened_with(2, "dasssddwda.ddwwwwsaa.")
+  var session = played(broken_by_a_merge.until(21))
   expect session.respond("d.").has("You pause, after 1 of 2 moves.")
   expect session.game.ending is none and session.game.announced is none
   expect session.respond(".").join(" ").contains("grown to 11")
 }
 
 test "a coat that seals you in is warned of, and then told" {
-  var session = opened_with(1, "wddwdw.ds.")
+  var session = played(sealed_in_a_corner.before_last_move())
   expect session.prompt() == "[a] coat b3 (SEALS you in)  [.] wait  [l] lemon"
 
   screen = session.respond("a").join(" ")
@@ -123,11 +148,9 @@ test "a coat that seals you in is warned of, and then told" {
 const shut_in_line = "The walls leave you only the spoon, too soon. You could start again."
 
 test "a coat that shuts you in is warned of, and every showing of the bowl then says so" {
-  (seed, keys, coat, key) = each(
-    (8, "sssasaa...w.", "[d] coat b1", "d"),
-    (648, "swwdaadww.d.s.aada.dd", "[s] coat u3", "s"),
-  )
-  var session = opened_with(u64(seed), keys)
+  (recording, coat, key) =
+    each((shut_in_early, "[d] coat b1", "d"), (shut_in_after_a_glint, "[s] coat u3", "s"))
+  var session = played(recording.before_last_move())
   expect session.prompt() == "{coat} (SHUTS you in)  [.] wait  [l] lemon"
 
   for line in [key, ".", "look", "l"] {
@@ -139,7 +162,7 @@ test "a coat that shuts you in is warned of, and every showing of the bowl then 
 
 test "a coat that leaves you only the spoon doesn't shut you in if it sets the sauce" {
   keys = "dd.wdd.daaaaaa.as.adddddawwdwddswda.aaawaaaad.wddwawwaaawwasdsssdssaswwd.ddwdwd.daasdad.ssaawdddddd...aa.."
-  var session = opened_with(26, keys)
+  var session = played(Recording(26, keys))
   expect session.prompt() == "[s] coat u2  [.] wait  [l] lemon"
 
   screen = session.respond("s")
@@ -151,7 +174,7 @@ test "a coat that leaves you only the spoon doesn't shut you in if it sets the s
 
 test "a coat that sets the sauce and seals you in doesn't send you to the spoon" {
   keys = "dddddaaa.wadssdddd.a.adsaawawa....daaaawawwasdd.ddswdawaaswwaasadsdwaaddddaadwwwsswadd."
-  var session = opened_with(14, keys)
+  var session = played(Recording(14, keys))
   screen = session.respond("w")
   expect screen[10..] == [
     "You coat g3. It pales, and goes on watching.",
@@ -164,7 +187,7 @@ test "a coat that sets the sauce and seals you in doesn't send you to the spoon"
 
 test "a coat that sets the sauce and spends you doesn't send you to the spoon" {
   keys = "s.sdaww.wdawaaaadawdw.ddaa.asadass.aassaddww.dwddssdaasdwdw.w..ss...aaawswdada...d.ddwa...ss..d"
-  var session = opened_with(3, keys)
+  var session = played(Recording(3, keys))
   screen = session.respond("w")
   expect screen[10..] == [
     "You coat t3. It pales, and goes on watching. H5 lands without a sound.",
@@ -234,15 +257,13 @@ test "you're warned just before, and told just while, you can never move again" 
 test "lurking by the spoon does strand you" { expect check_lurking(u8(each(0..20)), []) }
 
 test "being shut in is told below having too little yolk" {
-  var session = first_draft(50)
-  for key in "dddddds....a..w........................d".chars { _ = session.respond("{key}") }
+  var session = after_keys(first_draft(50), "dddddds....a..w........................d")
   expect session.respond("look").last_items(3)
     == [prose.too_little_yolk, shut_in_line, "[.] wait  [l] lemon"]
 }
 
 test "a pour that you escape from isn't marked on the last map" {
-  keys = "aa.sa.daddwwadd.wwawaadadawsd...wwwss.sasasawadawwsw.daaa.aawwawaassaaaawwaawwdaww"
-  var session = opened_with(943, keys)
+  var session = played(escaped_under_a_pour.before_last_move())
   expect session.respond("look").join(" ").contains("!5!")
 
   screen = session.respond("s").join(" ")
@@ -250,7 +271,7 @@ test "a pour that you escape from isn't marked on the last map" {
 }
 
 test "the oil isn't said to drink more yolk than you had" {
-  var session = opened_with(11, "s.sdswwwawsl.sla.daasw.dw.s.aad..ss.d.dssd")
+  var session = played(Recording(11, "s.sdswwwawsl.sla.daasw.dw.s.aad..ss.d.dssd"))
   expect session.game.yolk == 1
 
   screen = session.respond(".").join(" ")
@@ -258,22 +279,23 @@ test "the oil isn't said to drink more yolk than you had" {
 }
 
 test "the spoon before the sauce is set, and a cut with no room, say why they're refused" {
-  (seed, keys, key, why) = each(
-    (2, "wwaawa", "a", "The sauce has to set first"),
-    (1, "sddsa..sddww.awdaa", "w", "no wet cell beside it"),
+  (recording, key, why) = each(
+    (Recording(2, "wwaawa"), "a", "The sauce has to set first"),
+    (no_room_to_cut, "w", "no wet cell beside it"),
   )
-  var session = opened_with(u64(seed), keys)
+  var session = played(recording)
   before = session.game
   expect session.respond(key)[0].contains(why) and session.game == before
 }
 
 test "a line that's cut short says so" {
-  expect answer([], "........").contains("You pause, after 3 of 8 moves.")
+  var session = first_draft(1)
+  expect session.respond("........").join(" ").contains("You pause, after 3 of 8 moves.")
 }
 
 test "a refused move says why, and takes no turn" {
-  expect answer(["w", "w", "w"], "w").contains("too steep")
-  expect after(["w", "w", "w", "w"]).game.turn == 3
+  var session = after_keys(first_draft(1), "www")
+  expect session.respond("w").join(" ").contains("too steep") and session.game.turn == 3
 }
 
 test "a move that loses is warned of, and the bowl can then be played again" {
@@ -308,7 +330,7 @@ test "the notebook has only the species that you've met" {
 }
 
 test "the Glint's note doesn't say that it will get out of a pen" {
-  var session = opened_with(648, "swwdaadww.d.s.aada.d")
+  var session = played(shut_in_after_a_glint.until(20))
   expect session.respond("notes").join("\n").contains("""
       From the naturalist's notebook: the Glint, Gutta obliqua (g)
       | There, did you see? It can step slantwise, even between the corners of two
@@ -336,7 +358,7 @@ fn follow_hints(edit session: Session) {
 }
 
 test "following the hints wins: from the start, after a restart, and after going your own way" {
-  var session = Session.new(bowl.deal(2))
+  var session = played(Recording(2))
   follow_hints(edit session)
   expect session.game.ending == :escaped and session.respond("hint")[0] == "This bowl is finished."
 
@@ -366,7 +388,7 @@ fn undo_hint(count: Int) -> Text {
 }
 
 test "a hint says how far to go back when you're shut in" {
-  var session = opened_with(8, "sssasaa...w.d")
+  var session = played(shut_in_early)
   expect session.respond("hint") == [undo_hint(2), "[.] wait  [l] lemon"]
 
   _ = session.respond("undo")
@@ -378,7 +400,7 @@ test "a hint says how far to go back when you're shut in" {
 
 test "a hint says how far to go back when you've lost" {
   set_time_limit(120s)
-  var session = opened_with(7, ".".repeat(25))
+  var session = played(spent_by_waiting)
   expect session.respond("hint") == [undo_hint(10), "[undo] [again] [quit]"]
 
   _ = session.respond("undo")
@@ -391,14 +413,14 @@ test "a hint says how far to go back when you've lost" {
 // In other games, looking a move ahead can get one named after fewer.
 test "in these games a hint's undo is the fewest that gets a move named, and the hints then win" {
   set_time_limit(120s)
-  (seed, keys) = each((1, "wddwdw.ds.a"), (2, "dasssddwda.ddwwwwsaa.d."), (8, "sssasaa...w.dl"))
-  var session = opened_with(u64(seed), keys)
+  recording = each(sealed_in_a_corner, broken_by_a_merge, shut_in_early.then("l"))
+  var session = played(recording)
   before = session
   hint = session.hinted()
   expect session == before
 
   while not session.hinted().contains("try [") { _ = session.respond("undo") }
-  expect hint == undo_hint(keys.size - session.game.turn)
+  expect hint == undo_hint(recording.keys.size - session.game.turn)
 
   follow_hints(edit session)
   expect session.game.ending == :escaped
@@ -409,7 +431,7 @@ fn move_hint(key: Char, turns: Int) -> Text {
 }
 
 test "a hint names a move when the way out is one move away, and then leads on to it" {
-  var session = opened_with(3, "d")
+  var session = played(Recording(3, "d"))
   expect session.hinted() == move_hint('w', 108)
   expect session.hinted() == move_hint('w', 108)
 
@@ -418,7 +440,7 @@ test "a hint names a move when the way out is one move away, and then leads on t
 }
 
 test "a hint names a move when you resume a game in which you were following hints" {
-  var session = resumed(23, "sw.dwwawssd.") else panic("refused")
+  var session = resumed(Recording(23, "sw.dwwawssd."))
   expect session.hinted() == move_hint('w', 91)
 
   _ = session.respond("w")
@@ -430,16 +452,15 @@ test "a hint names a move when you resume a game in which you were following hin
 
 test "a hint names the first move that has a way out, though a later one's is shorter" {
   keys = "wss.dasa.d.asd.aaa.daawasw..wwadaawadw.w"
-  var session = resumed(2460, keys, sauce: 10) else panic("refused")
+  var session = resumed(Recording(2460, keys, sauce: 10))
   expect session.hinted() == move_hint('a', 17)
 
-  for key in "aadsdwwsawssaawwa".chars { _ = session.respond("{key}") }
-  expect session.game.ending == :escaped
+  expect after_keys(session, "aadsdwwsawssaawwa").game.ending == :escaped
 }
 
 test "a hint may name lemon, though the number to undo goes back past that turn" {
   set_time_limit(120s)
-  var session = opened_with(3, "d.....................")
+  var session = played(Recording(3, "d....................."))
   expect session.hinted() == undo_hint(10)
 
   _ = session.respond("undo 9")
@@ -450,7 +471,7 @@ test "a hint may name lemon, though the number to undo goes back past that turn"
 }
 
 test "a hint says how far to go back when no move has a way out" {
-  var session = opened_with(3, "assasaada.dda.w")
+  var session = played(Recording(3, "assasaada.dda.w"))
   expect session.hinted() == undo_hint(4)
 
   _ = session.respond("undo 4")
@@ -458,7 +479,7 @@ test "a hint says how far to go back when no move has a way out" {
 }
 
 test "going back onto the first turn's way out gets its hints again" {
-  var session = opened_with(7, "aaad.sadddd")
+  var session = played(won_by_hints.until(11))
   before = session
   for line in ["l", "hint", ".", "undo 2"] { _ = session.respond(line) }
   expect session.guide.plan == before.guide.plan
@@ -466,7 +487,7 @@ test "going back onto the first turn's way out gets its hints again" {
 }
 
 test "a way out that was found for a move isn't offered once that move is taken back" {
-  var session = opened_with(7, "..w"), typed = opened_with(7, "..")
+  var session = played(Recording(7, "..w")), typed = played(Recording(7, ".."))
   for line in ["hint", "undo"] { _ = session.respond(line) }
   expect session.hinted() == typed.hinted() and session == typed
 }
@@ -493,14 +514,6 @@ fn creatures_shown(session: Session) -> Text {
   shown.join(", ")
 }
 
-// Deals a bowl and plays these keys, one to a line.
-fn opened_with(seed: u64, keys: Str) -> Session {
-  var session = Session.new(bowl.deal(seed))
-  _ = session.greeting()
-  for key in keys.chars { _ = session.respond("{key}") }
-  session
-}
-
 // Returns the creatures that are shown after each key.
 fn Session.watch(edit self, keys: Str) -> List<Text> {
   var sights = List<Text>()
@@ -513,7 +526,7 @@ fn Session.watch(edit self, keys: Str) -> List<Text> {
 }
 
 test "oil that lands on the squeeze stays where it landed, and doesn't come to drink" {
-  var session = opened_with(33, "aa")
+  var session = played(Recording(33, "aa"))
   expect session.watch("l....") == [
     "*b3 (3, 2), *b2 (5, 6)",
     "*b3 (3, 2), *b2 (5, 6)",
@@ -525,7 +538,7 @@ test "oil that lands on the squeeze stays where it landed, and doesn't come to d
 }
 
 test "oil that lands on the squeeze doesn't run into held oil and break the sauce" {
-  var session = opened_with(53, "aadawaw.addd.dwddaa.aassdaa")
+  var session = played(Recording(53, "aadawaw.addd.dwddaa.aassdaa"))
   expect session.watch("l..") == [
     "*G4 (3, 2), *U6 (5, 4), *M4 (9, 4)",
     "*G4 (3, 2), *U6 (5, 4), *M4 (9, 4)",
@@ -535,13 +548,13 @@ test "oil that lands on the squeeze doesn't run into held oil and break the sauc
 }
 
 test "lemon in an empty bowl holds what lands" {
-  var session = opened_with(7, "")
+  var session = played(Recording(7))
   expect session.watch("l....")
     == ["*b2 (0, 3)", "*b2 (0, 3)", "*b2 (0, 3)", "b2 (0, 3)", "b2 (1, 3), b1 (4, 4)"]
 }
 
 test "oil that lands partway through a hold wakes with the rest" {
-  var session = opened_with(7, "..")
+  var session = played(Recording(7, ".."))
   expect session.watch("l....") == [
     "*b2 (1, 3)",
     "*b2 (1, 3)",
@@ -552,13 +565,13 @@ test "oil that lands partway through a hold wakes with the rest" {
 }
 
 test "oil that lands on a hold's last move is free on the next" {
-  var session = opened_with(7, ".")
+  var session = played(Recording(7, "."))
   expect session.watch("l....")
     == ["*b2 (0, 3)", "*b2 (0, 3)", "*b2 (0, 3)", "b2 (0, 3), b1 (4, 4)", "b2 (1, 3), b1 (5, 4)"]
 }
 
 test "a second wedge starts the count again at three" {
-  var session = opened_with(7, "")
+  var session = played(Recording(7))
   expect session.watch("l.l....") == [
     "*b2 (0, 3)",
     "*b2 (0, 3)",
@@ -571,7 +584,7 @@ test "a second wedge starts the count again at three" {
 }
 
 test "starting again ends the hold" {
-  var session = opened_with(7, "")
+  var session = played(Recording(7))
   expect session.watch("l") == ["*b2 (0, 3)"]
   _ = session.respond("again")
   expect session.watch("..") == ["b2 (0, 3)", "b2 (1, 3)"]
@@ -579,7 +592,7 @@ test "starting again ends the hold" {
 
 // Lists each pour that's announced as the keys are played: its turn, creature, column and row.
 fn pours_met(seed: u64, keys: Str) -> Text {
-  var session = opened_with(seed, ""), pours = List<Text>()
+  var session = played(Recording(seed)), pours = List<Text>()
   for key in keys.chars {
     if session.game.announced is some(pour) {
       (x, y) = (grid.column(pour.cell), grid.row(pour.cell))
@@ -614,12 +627,12 @@ test "the commands end with undo, in the greeting and in help" {
 }
 
 test "undo shows the bowl as it was, with its pour, and says how many moves it took back" {
-  var session = opened_with(7, "l..")
+  var session = played(Recording(7, "l.."))
   expect session.respond("undo")[10..] == ["You take back 1 move.", session.prompt()]
-  expect session.game == opened_with(7, "l.").game
+  expect session.game == played(Recording(7, "l.")).game
 
   screen = session.respond("undo 2")
-  expect screen[1..10] == view.bowl(opened_with(7, "").game)
+  expect screen[1..10] == view.bowl(played(Recording(7)).game)
   expect screen[10..] == [
     "You take back 2 moves.",
     "A shadow overhead: b2 will land on the ! after your next move.",
@@ -628,14 +641,15 @@ test "undo shows the bowl as it was, with its pour, and says how many moves it t
 }
 
 test "a move is one turn, however it was typed, and one that wasn't played isn't a move" {
-  expect after(["wa", "undo"]).game == after(["w"]).game
-  expect after(["lemon", "wait", "look", "xyz", "undo"]).game == after(["l"]).game
-  expect after(["........", "undo"]).game == after([".."]).game
-  expect after(["w", "w", "w", "w", "undo"]).game == after(["w", "w"]).game
+  start = first_draft(1)
+  expect after(start, ["wa", "undo"]).game == after(start, ["w"]).game
+  expect after(start, ["lemon", "wait", "look", "xyz", "undo"]).game == after(start, ["l"]).game
+  expect after(start, ["........", "undo"]).game == after(start, [".."]).game
+  expect after(start, ["w", "w", "w", "w", "undo"]).game == after(start, ["w", "w"]).game
 }
 
 test "undoing more moves than there are changes nothing, and those before again are gone" {
-  var session = after(["l", "w", "again", "."])
+  var session = after(first_draft(1), ["l", "w", "again", "."])
   before = session
   line = each("undo 2", "undo 9223372036854775808", "undo 99999999999999999999999")
   expect session.respond(line) == [too_few_moves, before.prompt()] and session == before
@@ -645,25 +659,21 @@ test "undoing more moves than there are changes nothing, and those before again 
 }
 
 test "undo works after every ending" {
-  (seed, keys, ending) = each(
-    (1, "wddwdw.ds.a", Ending.sealed),
-    (2, "dasssddwda.ddwwwwsaa.d.", Ending.broke),
-    (7, ".........................", Ending.spent),
-    (
-      943,
-      "aa.sa.daddwwadd.wwawaadadawsd...wwwss.sasasawadawwsw.daaa.aawwawaassaaaawwaawwdawws",
-      Ending.escaped,
-    ),
+  (recording, ending) = each(
+    (sealed_in_a_corner, Ending.sealed),
+    (broken_by_a_merge, Ending.broke),
+    (spent_by_waiting, Ending.spent),
+    (escaped_under_a_pour, Ending.escaped),
   )
-  var session = opened_with(u64(seed), keys)
+  var session = played(recording)
   expect session.game.ending == ending and session.prompt() == "[undo] [again] [quit]"
 
   _ = session.respond("undo")
-  expect session == opened_with(u64(seed), keys[..keys.size - 1])
+  expect session == played(recording.before_last_move())
 }
 
 test "the notebook keeps its notes through an undo, and they aren't shown again" {
-  var session = opened_with(8, "sssasaa...w.")
+  var session = played(shut_in_early.before_last_move())
   notes = session.respond("notes").filter(line => line.contains("Gutta"))
   expect not session.respond(each("undo 3", "undo 12")).join(" ").contains("Gutta")
   expect notes.size == 2
@@ -697,34 +707,34 @@ test "undo matches a model that keeps a copy of each turn's game" (seed: u8, ste
   }
 }
 
-fn resumed(seed: u64, keys: Str, sauce: Sauce = 60) -> Session? {
-  Session.resume(try bowl.deal(seed).with_sauce(sauce), try parse_moves(keys))
-}
-
 test "a resumed game is the one that was typed, with the same notebook and hints" {
-  (seed, keys) = each((7, "alwd..."), (7, "aaad.sadddd"), (8, "sssasaa.."), (1, "wddwdw.ds.a"))
-  var session = resumed(u64(seed), keys) else panic("refused")
-  expect session.greeting().has("You are back at turn {keys.size}.")
-  expect session == opened_with(u64(seed), keys)
+  recording = each(
+    Recording(7, "alwd..."),
+    won_by_hints.until(11),
+    shut_in_early.until(9),
+    sealed_in_a_corner,
+  )
+  var session = resumed(recording)
+  expect session.greeting().has("You are back at turn {recording.keys.size}.")
+  expect session == played(recording)
 }
 
 test "a game that's resumed at turn 0 is greeted as a new one is" {
-  var session = resumed(7, "") else panic("refused")
+  var session = resumed(Recording(7))
   greeting = session.greeting().join(" ")
   expect not greeting.contains("You are back") and greeting.contains("the Common Bead")
 }
 
 test "a resumed game shows a note only for a species that's first announced on that turn" {
-  (keys, notes) = each(("sss", 0), ("sssasaa..", 1), ("sssasaa...", 0), ("sssasaa...w.d", 0))
-  var session = resumed(8, keys) else panic("refused")
+  (turn, notes) = each((3, 0), (9, 1), (10, 0), (13, 0))
+  var session = resumed(shut_in_early.until(turn))
   expect session.greeting().count(line => line.contains("Gutta")) == notes
-  expect not session.respond("undo {keys.size}").join(" ").contains("Gutta")
+  expect not session.respond("undo {turn}").join(" ").contains("Gutta")
   expect session.game.turn == 0
 }
 
 test "a game that was won resumes, and can be gone back into" {
-  keys = "aaad.saddddsaw.awddddsdwaa.wd.ddwdssa.dwa....sdwaawaa.sa.....sssaasw..dddd.wwwad.asaaaaawadasddd.sdadasss..w.wswaa.wsaaaaaadawaaawwwdddsdaasa"
-  var session = resumed(7, keys) else panic("refused")
+  var session = resumed(won_by_hints)
   expect session.greeting().last_items(4) == [
     "You are back at turn 141.",
     "The spoon lifts, and you with it. Below, every wall turns to watch you go. You",
@@ -739,13 +749,14 @@ test "a game that was won resumes, and can be gone back into" {
 }
 
 test "a game doesn't resume with a move that the rules refuse, even after its ending" {
-  expect resumed(7, each("wwww", "wwwws", "lll", "..........................")) is none
+  keys = each("wwww", "wwwws", "lll", spent_by_waiting.then(".").keys[..])
+  expect parse_moves(keys) is some(moves) and Session.resume(bowl.deal(7), moves) is none
 }
 
 test "the sauce sets at the number shown, which undo and again keep, and the hints win" {
   set_time_limit(120s)
   sauce = each(10, 21, 65)
-  var session = Session.new(bowl.deal(30).with_sauce(sauce) else panic("refused"))
+  var session = played(Recording(30, sauce: sauce))
   expect session.greeting().join(" ").contains("With {sauce} oil in walls")
   for line in ["l", "again", ".", "undo"] { _ = session.respond(line) }
   expect session.respond("help").join(" ").contains("With {sauce} oil in walls")
@@ -763,7 +774,7 @@ test "the sauce sets at the number shown, which undo and again keep, and the hin
 
 test "too little yolk goes by the sauce" {
   (sauce, least_yolk) = each((10, 5), (90, 31))
-  var session = Session { game: Game.new(Jug { seed: 0, sauce }), guide: Guide.new([]) }
+  var session = first_draft(0, sauce)
   while session.game.after(:wait)?.ending is none {
     was_told = session.respond(".").has(prose.too_little_yolk)
     expect was_told == (session.game.yolk < least_yolk)
@@ -772,7 +783,7 @@ test "too little yolk goes by the sauce" {
 
 test "help warns of walling the oil out, which can leave no move that saves the sauce" {
   keys = "ws.wsa..wawdsd.aswdddaaddswaaas.d..ada..dsssw..sw.ads"
-  var session = resumed(12240455195060969675, keys, sauce: 10) else panic("refused")
+  var session = resumed(Recording(12240455195060969675, keys, sauce: 10))
   pour = session.game.announced else panic("no pour")
   expect view.label(pour.drop) == "M4" and view.label(session.game.drop_in(pour.cell)) == "T6"
   for key in Key.all {
@@ -787,7 +798,7 @@ test "help warns of walling the oil out, which can leave no move that saves the 
 test "the greeting and help both tell of the spoon and the pours in full, at any sauce" (
   sauce: Sauce,
 ) {
-  var session = Session { game: Game.new(Jug { seed: 0, sauce }), guide: Guide.new([]) }
+  var session = first_draft(0, sauce)
   paragraph = """
 
 
