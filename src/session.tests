@@ -349,25 +349,38 @@ test "typing a bowl's solution sets the sauce and escapes" {
   expect seen.count("the sauce is SET") == 1 and seen.count("You ESCAPED") == 1
 }
 
-fn follow_hints(edit session: Session) {
-  while session.game.ending is none {
-    hint = session.respond("hint")[0]
-    key = hint.cut('[').1 else panic("no key in: {hint}")
-    _ = session.respond(key.first_bytes(1))
-  }
+fn Session.hinted(edit self) -> Text { @respond("hint")[0] }
+
+fn move_hint(key: Char, turns: Int) -> Text {
+  "The naturalist whispers: try [{key}]. I know a way out in {turns} turns."
+}
+
+fn undo_hint(count: Int) -> Text {
+  "The naturalist can see no way out from here, but can if you undo {count}."
+}
+
+// Types the key that a hint names, and returns the answer.
+fn Session.follow_hint(edit self) -> List<Text> {
+  hint = @hinted()
+  key = hint.cut('[').1 else panic("no key in: {hint}")
+  @respond(key.first_bytes(1))
+}
+
+fn Session.follow_hints(edit self) {
+  while @game.ending is none { _ = @follow_hint() }
 }
 
 test "following the hints wins: from the start, after a restart, and after going your own way" {
   var session = played(Recording(2))
-  follow_hints(edit session)
-  expect session.game.ending == :escaped and session.respond("hint")[0] == "This bowl is finished."
+  session.follow_hints()
+  expect session.game.ending == :escaped and session.hinted() == "This bowl is finished."
 
   _ = session.respond("again")
   expect session.guide.plan == session.guide.solution
 
   _ = session.respond("lemon")
   expect session.guide.plan is none
-  follow_hints(edit session)
+  session.follow_hints()
   expect session.game.ending == :escaped
 }
 
@@ -381,12 +394,6 @@ test "a hint admits it when it finds nothing" {
   expect session.hinted() == undo_hint(8)
 }
 
-fn Session.hinted(edit self) -> Text { @respond("hint")[0] }
-
-fn undo_hint(count: Int) -> Text {
-  "The naturalist can see no way out from here, but can if you undo {count}."
-}
-
 test "a hint says how far to go back when you're shut in" {
   var session = played(shut_in_early)
   expect session.respond("hint") == [undo_hint(2), "[.] wait  [l] lemon"]
@@ -395,7 +402,7 @@ test "a hint says how far to go back when you're shut in" {
   expect session.hinted() == undo_hint(1)
 
   _ = session.respond("undo 12")
-  expect session.hinted() == "The naturalist whispers: try [s]. I know a way out in 163 turns."
+  expect session.hinted() == move_hint('s', 163)
 }
 
 test "a hint says how far to go back when you've lost" {
@@ -407,7 +414,7 @@ test "a hint says how far to go back when you've lost" {
   expect session.hinted() == undo_hint(9)
 
   _ = session.respond("undo 9")
-  expect session.hinted() == "The naturalist whispers: try [a]. I know a way out in 147 turns."
+  expect session.hinted() == move_hint('a', 147)
 }
 
 // In other games, looking a move ahead can get one named after fewer.
@@ -422,12 +429,8 @@ test "in these games a hint's undo is the fewest that gets a move named, and the
   while not session.hinted().contains("try [") { _ = session.respond("undo") }
   expect hint == undo_hint(recording.keys.size - session.game.turn)
 
-  follow_hints(edit session)
+  session.follow_hints()
   expect session.game.ending == :escaped
-}
-
-fn move_hint(key: Char, turns: Int) -> Text {
-  "The naturalist whispers: try [{key}]. I know a way out in {turns} turns."
 }
 
 test "a hint names a move when the way out is one move away, and then leads on to it" {
@@ -483,7 +486,7 @@ test "going back onto the first turn's way out gets its hints again" {
   before = session
   for line in ["l", "hint", ".", "undo 2"] { _ = session.respond(line) }
   expect session.guide.plan == before.guide.plan
-  expect session.hinted() == "The naturalist whispers: try [s]. I know a way out in 130 turns."
+  expect session.hinted() == move_hint('s', 130)
 }
 
 test "a way out that was found for a move isn't offered once that move is taken back" {
@@ -492,11 +495,12 @@ test "a way out that was found for a move isn't offered once that move is taken 
   expect session.hinted() == typed.hinted() and session == typed
 }
 
-test "you're told once there's too little yolk to win" {
-  var session = first_draft(0), was_told = false
+test "you're told once there's too little yolk to set the sauce, whatever its size" {
+  (sauce, least_yolk) = each((10, 5), (60, 21), (90, 31))
+  var session = first_draft(0, sauce), was_told = false
   while session.game.after(:wait)?.ending is none {
     was_told = session.respond(".").has(prose.too_little_yolk)
-    expect was_told == (session.game.yolk <= 20)
+    expect was_told == (session.game.yolk < least_yolk)
   }
 
   expect was_told
@@ -745,7 +749,7 @@ test "a game that was won resumes, and can be gone back into" {
   expect session.met == [:bead, :usher, :tippler, :huddler, :glint, :mope]
 
   _ = session.respond("undo 100")
-  expect session.hinted() == "The naturalist whispers: try [.]. I know a way out in 100 turns."
+  expect session.hinted() == move_hint('.', 100)
 }
 
 test "a game doesn't resume with a move that the rules refuse, even after its ending" {
@@ -761,24 +765,13 @@ test "the sauce sets at the number shown, which undo and again keep, and the hin
   for line in ["l", "again", ".", "undo"] { _ = session.respond(line) }
   expect session.respond("help").join(" ").contains("With {sauce} oil in walls")
   while session.game.ending is none {
-    hint = session.hinted()
-    key = hint.cut('[').1 else panic("no key in: {hint}")
-    screen = session.respond(key.first_bytes(1))
+    screen = session.follow_hint()
     oil = session.game.mixture.set_oil()
     expect screen[6].contains(if oil < sauce { " {oil}/{sauce}" } else { "SET" })
     expect not screen.has(prose.too_little_yolk)
   }
 
   expect session.game.ending == :escaped
-}
-
-test "too little yolk goes by the sauce" {
-  (sauce, least_yolk) = each((10, 5), (90, 31))
-  var session = first_draft(0, sauce)
-  while session.game.after(:wait)?.ending is none {
-    was_told = session.respond(".").has(prose.too_little_yolk)
-    expect was_told == (session.game.yolk < least_yolk)
-  }
 }
 
 test "help warns of walling the oil out, which can leave no move that saves the sauce" {
