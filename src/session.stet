@@ -15,12 +15,12 @@ spec fn game_after(jug: Jug, moves: [Move]) -> Game? {
 }
 
 pub type Session {
-  game: Game,
+  pub readonly game: Game,
   // The moves that have been played and not given up, one for each turn.
   pub readonly moves: List<Move> = [],
-  guide: Guide,
+  pub readonly guide: Guide,
   // The species whose notes have been shown. A restart doesn't clear it.
-  met: List<Species> = [],
+  pub readonly met: List<Species> = [],
   pub readonly has_quit: Bool = false,
 }
   // However you came to it, the game is the one that its moves give from the first turn.

@@ -1,10 +1,10 @@
-import ./game { Ending }
 import ./grid
+import ./hints { undo_hint }
 import ./jug { Sauce }
 import ./notation { Key, key_for, parse_moves }
 import ./recordings {
   Recording, broken_by_a_merge, escaped_under_a_pour, no_room_to_cut, sealed_in_a_corner,
-  shut_in_after_a_glint, shut_in_early, spent_by_waiting, won_by_hints,
+  shut_in_after_a_glint, shut_in_early,
 }
 import ./view
 
@@ -311,188 +311,12 @@ test "a move that loses is warned of, and the bowl can then be played again" {
   expect session.game == first_draft(1).game
 }
 
-test "each species has its note once, before it lands" (seed: u8, keys: List<Key>) {
-  var session = first_draft(seed)
-  var seen = session.greeting().join("\n")
-  for key in keys + List.filled(40, Key.wait) {
-    earlier = seen
-    seen += session.respond("{key.letter}").join("\n")
-    for cell in session.game.mixture.drop_cells() {
-      expect earlier.count(session.game.drop_in(cell).species.title()) == 1
-    }
-  }
-}
-
-test "the notebook has only the species that you've met" {
-  var session = first_draft(1)
-  _ = session.greeting()
-  expect session.respond("notes").count(line => line.contains("Gutta")) == 1
-}
-
-test "the Glint's note doesn't say that it will get out of a pen" {
-  var session = played(shut_in_after_a_glint.until(20))
-  expect session.respond("notes").join("\n").contains("""
-      From the naturalist's notebook: the Glint, Gutta obliqua (g)
-      | There, did you see? It can step slantwise, even between the corners of two
-      | walls, though it never goes looking for such a gap. It must still be
-      | squarely beside you to drink. Early collectors kept them in pens, with
-      | mixed results.
-
-    """)
-}
-
 test "typing a bowl's solution sets the sauce and escapes" {
   dealt = bowl.deal(each(u64(1), 2, 3))
   var session = Session.new(dealt), seen = ""
   for move in dealt.solution { seen += session.respond("{key_for(move).letter}").join(" ") }
 
   expect seen.count("the sauce is SET") == 1 and seen.count("You ESCAPED") == 1
-}
-
-fn Session.hinted(edit self) -> Text { @respond("hint")[0] }
-
-fn move_hint(key: Char, turns: Int) -> Text {
-  "The naturalist whispers: try [{key}]. I know a way out in {turns} turns."
-}
-
-fn undo_hint(count: Int) -> Text {
-  "The naturalist can see no way out from here, but can if you undo {count}."
-}
-
-// Types the key that a hint names, and returns the answer.
-fn Session.follow_hint(edit self) -> List<Text> {
-  hint = @hinted()
-  key = hint.cut('[').1 else panic("no key in: {hint}")
-  @respond(key.first_bytes(1))
-}
-
-fn Session.follow_hints(edit self) {
-  while @game.ending is none { _ = @follow_hint() }
-}
-
-test "following the hints wins: from the start, after a restart, and after going your own way" {
-  var session = played(Recording(2))
-  session.follow_hints()
-  expect session.game.ending == :escaped and session.hinted() == "This bowl is finished."
-
-  _ = session.respond("again")
-  expect session.guide.plan == session.guide.solution
-
-  _ = session.respond("lemon")
-  expect session.guide.plan is none
-  session.follow_hints()
-  expect session.game.ending == :escaped
-}
-
-test "a hint admits it when it finds nothing" {
-  set_time_limit(120s)
-  var session = first_draft(1)
-  while session.game.yolk > 5 and session.game.after(:wait)?.ending is none {
-    _ = session.respond(".")
-  }
-
-  expect session.hinted() == undo_hint(8)
-}
-
-test "a hint says how far to go back when you're shut in" {
-  var session = played(shut_in_early)
-  expect session.respond("hint") == [undo_hint(2), "[.] wait  [l] lemon"]
-
-  _ = session.respond("undo")
-  expect session.hinted() == undo_hint(1)
-
-  _ = session.respond("undo 12")
-  expect session.hinted() == move_hint('s', 163)
-}
-
-test "a hint says how far to go back when you've lost" {
-  set_time_limit(120s)
-  var session = played(spent_by_waiting)
-  expect session.respond("hint") == [undo_hint(10), "[undo] [again] [quit]"]
-
-  _ = session.respond("undo")
-  expect session.hinted() == undo_hint(9)
-
-  _ = session.respond("undo 9")
-  expect session.hinted() == move_hint('a', 147)
-}
-
-// In other games, looking a move ahead can get one named after fewer.
-test "in these games a hint's undo is the fewest that gets a move named, and the hints then win" {
-  set_time_limit(120s)
-  recording = each(sealed_in_a_corner, broken_by_a_merge, shut_in_early.then("l"))
-  var session = played(recording)
-  before = session
-  hint = session.hinted()
-  expect session == before
-
-  while not session.hinted().contains("try [") { _ = session.respond("undo") }
-  expect hint == undo_hint(recording.keys.size - session.game.turn)
-
-  session.follow_hints()
-  expect session.game.ending == :escaped
-}
-
-test "a hint names a move when the way out is one move away, and then leads on to it" {
-  var session = played(Recording(3, "d"))
-  expect session.hinted() == move_hint('w', 108)
-  expect session.hinted() == move_hint('w', 108)
-
-  _ = session.respond("w")
-  expect session.hinted() == move_hint('s', 107)
-}
-
-test "a hint names a move when you resume a game in which you were following hints" {
-  var session = resumed(Recording(23, "sw.dwwawssd."))
-  expect session.hinted() == move_hint('w', 91)
-
-  _ = session.respond("w")
-  expect session.hinted() == move_hint('w', 90)
-
-  _ = session.respond("undo")
-  expect session.hinted() == move_hint('w', 91)
-}
-
-test "a hint names the first move that has a way out, though a later one's is shorter" {
-  keys = "wss.dasa.d.asd.aaa.daawasw..wwadaawadw.w"
-  var session = resumed(Recording(2460, keys, sauce: 10))
-  expect session.hinted() == move_hint('a', 17)
-
-  expect after_keys(session, "aadsdwwsawssaawwa").game.ending == :escaped
-}
-
-test "a hint may name lemon, though the number to undo goes back past that turn" {
-  set_time_limit(120s)
-  var session = played(Recording(3, "d....................."))
-  expect session.hinted() == undo_hint(10)
-
-  _ = session.respond("undo 9")
-  expect session.hinted() == move_hint('l', 92)
-
-  _ = session.respond("l")
-  expect session.hinted() == move_hint('w', 91)
-}
-
-test "a hint says how far to go back when no move has a way out" {
-  var session = played(Recording(3, "assasaada.dda.w"))
-  expect session.hinted() == undo_hint(4)
-
-  _ = session.respond("undo 4")
-  expect session.hinted() == move_hint('a', 99)
-}
-
-test "going back onto the first turn's way out gets its hints again" {
-  var session = played(won_by_hints.until(11))
-  before = session
-  for line in ["l", "hint", ".", "undo 2"] { _ = session.respond(line) }
-  expect session.guide.plan == before.guide.plan
-  expect session.hinted() == move_hint('s', 130)
-}
-
-test "a way out that was found for a move isn't offered once that move is taken back" {
-  var session = played(Recording(7, "..w")), typed = played(Recording(7, ".."))
-  for line in ["hint", "undo"] { _ = session.respond(line) }
-  expect session.hinted() == typed.hinted() and session == typed
 }
 
 test "you're told once there's too little yolk to set the sauce, whatever its size" {
@@ -504,94 +328,6 @@ test "you're told once there's too little yolk to set the sauce, whatever its si
   }
 
   expect was_told
-}
-
-// Lists the creatures that the map shows, each with its mark, column and row.
-fn creatures_shown(session: Session) -> Text {
-  lines = view.bowl(session.game)
-  var shown = List<Text>()
-  for cell in session.game.mixture.drop_cells() {
-    (x, y) = (grid.column(cell), grid.row(cell))
-    shown.push("{lines[y + 1][3 * x + 1..][..3].trim()} ({x}, {y})")
-  }
-
-  shown.join(", ")
-}
-
-// Returns the creatures that are shown after each key.
-fn Session.watch(edit self, keys: Str) -> List<Text> {
-  var sights = List<Text>()
-  for key in keys.chars {
-    _ = @respond("{key}")
-    sights.push(creatures_shown(self))
-  }
-
-  sights
-}
-
-test "oil that lands on the squeeze stays where it landed, and doesn't come to drink" {
-  var session = played(Recording(33, "aa"))
-  expect session.watch("l....") == [
-    "*b3 (3, 2), *b2 (5, 6)",
-    "*b3 (3, 2), *b2 (5, 6)",
-    "*b3 (7, 1), *b3 (3, 2), *b2 (5, 6)",
-    "b3 (7, 1), b3 (3, 2), b2 (5, 6)",
-    "b3 (6, 1), b3 (4, 2), b2 (5, 5)",
-  ]
-  expect session.game.yolk == 40
-}
-
-test "oil that lands on the squeeze doesn't run into held oil and break the sauce" {
-  var session = played(Recording(53, "aadawaw.addd.dwddaa.aassdaa"))
-  expect session.watch("l..") == [
-    "*G4 (3, 2), *U6 (5, 4), *M4 (9, 4)",
-    "*G4 (3, 2), *U6 (5, 4), *M4 (9, 4)",
-    "*M5 (10, 1), *G4 (3, 2), *U6 (5, 4), *M4 (9, 4)",
-  ]
-  expect session.game.ending is none and session.game.yolk == 34
-}
-
-test "lemon in an empty bowl holds what lands" {
-  var session = played(Recording(7))
-  expect session.watch("l....")
-    == ["*b2 (0, 3)", "*b2 (0, 3)", "*b2 (0, 3)", "b2 (0, 3)", "b2 (1, 3), b1 (4, 4)"]
-}
-
-test "oil that lands partway through a hold wakes with the rest" {
-  var session = played(Recording(7, ".."))
-  expect session.watch("l....") == [
-    "*b2 (1, 3)",
-    "*b2 (1, 3)",
-    "*b2 (1, 3), *b1 (4, 4)",
-    "b2 (1, 3), b1 (4, 4)",
-    "b2 (2, 3), b1 (5, 4), b2 (11, 5)",
-  ]
-}
-
-test "oil that lands on a hold's last move is free on the next" {
-  var session = played(Recording(7, "."))
-  expect session.watch("l....")
-    == ["*b2 (0, 3)", "*b2 (0, 3)", "*b2 (0, 3)", "b2 (0, 3), b1 (4, 4)", "b2 (1, 3), b1 (5, 4)"]
-}
-
-test "a second wedge starts the count again at three" {
-  var session = played(Recording(7))
-  expect session.watch("l.l....") == [
-    "*b2 (0, 3)",
-    "*b2 (0, 3)",
-    "*b2 (0, 3)",
-    "*b2 (0, 3)",
-    "*b2 (0, 3), *b1 (4, 4)",
-    "b2 (0, 3), b1 (4, 4)",
-    "b2 (1, 3), b1 (5, 4), b2 (11, 5)",
-  ]
-}
-
-test "starting again ends the hold" {
-  var session = played(Recording(7))
-  expect session.watch("l") == ["*b2 (0, 3)"]
-  _ = session.respond("again")
-  expect session.watch("..") == ["b2 (0, 3)", "b2 (1, 3)"]
 }
 
 // Lists each pour that's announced as the keys are played: its turn, creature, column and row.
@@ -621,157 +357,11 @@ test "a seed's pours are the ones that it has always had, to the end of a game" 
     ].join(", ")
 }
 
-const too_few_moves = "There aren't that many moves to take back."
-
 test "the commands end with undo, in the greeting and in help" {
   var session = first_draft(1)
   line = "  undo  take back a move    undo 5  take back five"
   expect session.greeting().has(line)
   expect session.respond("help").last_items(2) == [line, session.prompt()]
-}
-
-test "undo shows the bowl as it was, with its pour, and says how many moves it took back" {
-  var session = played(Recording(7, "l.."))
-  expect session.respond("undo")[10..] == ["You take back 1 move.", session.prompt()]
-  expect session.game == played(Recording(7, "l.")).game
-
-  screen = session.respond("undo 2")
-  expect screen[1..10] == view.bowl(played(Recording(7)).game)
-  expect screen[10..] == [
-    "You take back 2 moves.",
-    "A shadow overhead: b2 will land on the ! after your next move.",
-    "[w] step  [a] step  [s] step  [d] step  [.] wait  [l] lemon",
-  ]
-}
-
-test "a move is one turn, however it was typed, and one that wasn't played isn't a move" {
-  start = first_draft(1)
-  expect after(start, ["wa", "undo"]).game == after(start, ["w"]).game
-  expect after(start, ["lemon", "wait", "look", "xyz", "undo"]).game == after(start, ["l"]).game
-  expect after(start, ["........", "undo"]).game == after(start, [".."]).game
-  expect after(start, ["w", "w", "w", "w", "undo"]).game == after(start, ["w", "w"]).game
-}
-
-test "undoing more moves than there are changes nothing, and those before again are gone" {
-  var session = after(first_draft(1), ["l", "w", "again", "."])
-  before = session
-  line = each("undo 2", "undo 9223372036854775808", "undo 99999999999999999999999")
-  expect session.respond(line) == [too_few_moves, before.prompt()] and session == before
-
-  _ = session.respond(each("undo", "again"))
-  expect session.respond("undo")[0] == too_few_moves
-}
-
-test "undo works after every ending" {
-  (recording, ending) = each(
-    (sealed_in_a_corner, Ending.sealed),
-    (broken_by_a_merge, Ending.broke),
-    (spent_by_waiting, Ending.spent),
-    (escaped_under_a_pour, Ending.escaped),
-  )
-  var session = played(recording)
-  expect session.game.ending == ending and session.prompt() == "[undo] [again] [quit]"
-
-  _ = session.respond("undo")
-  expect session == played(recording.before_last_move())
-}
-
-test "the notebook keeps its notes through an undo, and they aren't shown again" {
-  var session = played(shut_in_early.before_last_move())
-  notes = session.respond("notes").filter(line => line.contains("Gutta"))
-  expect not session.respond(each("undo 3", "undo 12")).join(" ").contains("Gutta")
-  expect notes.size == 2
-    and session.respond("notes").filter(line => line.contains("Gutta")) == notes
-}
-
-type Step = press(Key) | run(Key, Key, Key) | undo(u8)
-
-test "undo matches a model that keeps a copy of each turn's game" (seed: u8, steps: List<Step>) {
-  var session = first_draft(seed)
-  var games: List<Game> = [session.game]
-  for step in steps {
-    keys: List<Key> = match step {
-      :press(key) => [key]
-      :run(first, second, third) => [first, second, third]
-      :undo(number) => {
-        count = Int(number) % 4 + 1
-        _ = session.respond("undo {count}")
-        if count < games.size { games.truncate(games.size - count) }
-        []
-      }
-    }
-
-    turn = session.game.turn
-    _ = session.respond(keys.map(key => "{key.letter}").join(""))
-    for key in keys[..session.game.turn - turn] {
-      games.push(games[games.size - 1].after(key.move) else panic("a refused move was played"))
-    }
-
-    expect games.last() == session.game
-  }
-}
-
-test "a resumed game is the one that was typed, with the same notebook and hints" {
-  recording = each(
-    Recording(7, "alwd..."),
-    won_by_hints.until(11),
-    shut_in_early.until(9),
-    sealed_in_a_corner,
-  )
-  var session = resumed(recording)
-  expect session.greeting().has("You are back at turn {recording.keys.size}.")
-  expect session == played(recording)
-}
-
-test "a game that's resumed at turn 0 is greeted as a new one is" {
-  var session = resumed(Recording(7))
-  greeting = session.greeting().join(" ")
-  expect not greeting.contains("You are back") and greeting.contains("the Common Bead")
-}
-
-test "a resumed game shows a note only for a species that's first announced on that turn" {
-  (turn, notes) = each((3, 0), (9, 1), (10, 0), (13, 0))
-  var session = resumed(shut_in_early.until(turn))
-  expect session.greeting().count(line => line.contains("Gutta")) == notes
-  expect not session.respond("undo {turn}").join(" ").contains("Gutta")
-  expect session.game.turn == 0
-}
-
-test "a game that was won resumes, and can be gone back into" {
-  var session = resumed(won_by_hints)
-  expect session.greeting().last_items(4) == [
-    "You are back at turn 141.",
-    "The spoon lifts, and you with it. Below, every wall turns to watch you go. You",
-    "ESCAPED in 141 turns, with 15 yolk left.",
-    "[undo] [again] [quit]",
-  ]
-  expect session.hinted() == "This bowl is finished."
-  expect session.met == [:bead, :usher, :tippler, :huddler, :glint, :mope]
-
-  _ = session.respond("undo 100")
-  expect session.hinted() == move_hint('.', 100)
-}
-
-test "a game doesn't resume with a move that the rules refuse, even after its ending" {
-  keys = each("wwww", "wwwws", "lll", spent_by_waiting.then(".").keys[..])
-  expect parse_moves(keys) is some(moves) and Session.resume(bowl.deal(7), moves) is none
-}
-
-test "the sauce sets at the number shown, which undo and again keep, and the hints win" {
-  set_time_limit(120s)
-  sauce = each(10, 21, 65)
-  var session = played(Recording(30, sauce: sauce))
-  expect session.greeting().join(" ").contains("With {sauce} oil in walls")
-  for line in ["l", "again", ".", "undo"] { _ = session.respond(line) }
-  expect session.respond("help").join(" ").contains("With {sauce} oil in walls")
-  while session.game.ending is none {
-    screen = session.follow_hint()
-    oil = session.game.mixture.set_oil()
-    expect screen[6].contains(if oil < sauce { " {oil}/{sauce}" } else { "SET" })
-    expect not screen.has(prose.too_little_yolk)
-  }
-
-  expect session.game.ending == :escaped
 }
 
 test "help warns of walling the oil out, which can leave no move that saves the sauce" {
@@ -783,7 +373,7 @@ test "help warns of walling the oil out, which can leave no move that saves the 
     if session.game.after(key.move) is some(next) { expect next.ending == :broke }
   }
 
-  expect session.hinted() == undo_hint(3)
+  expect session.respond("hint")[0] == undo_hint(3)
   expect session.respond("help")
     .has("lands. If you wall all the oil out, it is aimed at other oil.")
 }
