@@ -1,3 +1,8 @@
+import ./grid
+import ./recordings { Recording }
+import ./session { played }
+import ./view
+
 test "a seed with no good draft gets the house bowl, which can be won" {
   expect deal(99, drafts: 0).jug == house_jug
 }
@@ -13,6 +18,33 @@ test "a seed gets a bowl of its own, and the same one each time" {
 test "a seed is served the draft that it has always had" {
   (seed, draft) = each((0, 1), (1, 0), (7, 2), (10, 3), (47, 5), (142, 11))
   expect deal(u64(seed)).jug == Jug { seed: u64(seed), draft: u8(draft) }
+}
+
+// Lists each pour that's announced as the keys are played: its turn, creature, column and row.
+fn pours_met(seed: u64, keys: Str) -> Text {
+  var session = played(Recording(seed)), pours = List<Text>()
+  for key in keys.chars {
+    if session.game.announced is some(pour) {
+      (x, y) = (grid.column(pour.cell), grid.row(pour.cell))
+      pours.push("{session.game.turn} {view.label(pour.drop)} ({x}, {y})")
+    }
+
+    _ = session.respond("{key}")
+  }
+
+  expect session.game.ending == :escaped
+  pours.join(", ")
+}
+
+// These keys were written down, and aren't the search's, which is free to find another way to win.
+test "a seed's pours are the ones that it has always had, to the end of a game" {
+  keys = "s.sdw.awwa.adddddsddsddadaaawwaaaada.ssdwaa.wasaas.ads......awd...wwddddaasssdsddsaadwwdddwwaasdssaadsds.dwwwwd"
+  expect pours_met(11, keys)
+    == [
+      "0 b2 (9, 6), 4 b3 (6, 3), 9 b3 (4, 2), 14 g3 (12, 2), 19 G5 (14, 3), 21 b2 (5, 4)",
+      "28 T5 (3, 6), 30 G5 (6, 3), 40 g3 (1, 2), 49 u3 (5, 3), 58 g2 (4, 1), 66 U6 (9, 1)",
+      "78 M6 (11, 3), 80 u3 (11, 0), 82 u3 (2, 3), 91 H4 (3, 6), 101 u3 (5, 5), 110 B5 (0, 3)",
+    ].join(", ")
 }
 
 test "the check refuses moves that stop short, go on too long or suit another bowl" {
