@@ -3,13 +3,11 @@
 import os
 import pathlib
 import random
-import re
 import socket
 import subprocess
 import tempfile
 
-PROGRAM = os.environ["PROGRAM"]
-
+from player import PROGRAM, Player, by_hint, sauce_option
 
 # Bowl 5, spoiled early and dragged out for 178 turns.
 LONG_LOSS = (
@@ -24,80 +22,54 @@ LARGE_LOSS = (
 )
 
 
-class Player(subprocess.Popen):
-    def __init__(self, *arguments):
-        super().__init__(
-            [PROGRAM, *arguments], stdin=subprocess.PIPE, stdout=subprocess.PIPE, text=True
-        )
-        self.read_answer()
-
-    def read_answer(self):
-        self.answer = ""
-        while line := self.stdout.readline():
-            self.answer += line
-            if line.startswith("["):
-                return self.answer
-        raise AssertionError(f"{self.args} ended with no prompt")
-
-    def say(self, line):
-        print(line, file=self.stdin, flush=True)
-        return self.read_answer()
-
-    def keys(self):
-        return re.findall(r"\[(.)\] ", self.answer.splitlines()[-1])
-
-    def bowl(self):
-        """Returns the last answer's map, gauges, announcement and list of moves."""
-        lines = self.answer[self.answer.index("____") :].splitlines()
-        return lines[:9] + [line for line in lines if line.startswith(("A shadow", "["))]
+def saved_game(seed, sauce, moves):
+    heading = f"bowl {seed}" if sauce == 60 else f"bowl {seed} sauce {sauce}"
+    return f"{heading}\n{moves}\n"
 
 
-def check_hint_leads_to_win(player):
-    """Returns how many moves the hint said to undo."""
-    count = re.search(r"can if you undo (\d+)\.", player.say("hint"))[1]
+def shown_bowl(player):
+    """Returns the last answer's map, gauges, announcement and list of moves."""
+    lines = player.answer[player.answer.index("____") :].splitlines()
+    return lines[:9] + [line for line in lines if line.startswith(("A shadow", "["))]
+
+
+def check_hints_win_after_undoing(player, count):
     player.say(f"undo {count}")
     while player.keys():
-        player.say(re.search(r"try \[(.)\]", player.say("hint"))[1])
+        player.say(by_hint(player))
     assert "ESCAPED" in player.answer, player.answer
-    return int(count)
 
 
 def check_lost_game(file, seed, sauce=60):
     """Loses at random, with some undos, is killed, and comes back to win."""
     dice = random.Random(seed)
-    options = [] if sauce == 60 else ["--sauce", str(sauce)]
-    heading = f"bowl {seed}" if sauce == 60 else f"bowl {seed} sauce {sauce}"
-    with Player("--save", file, *options, str(seed)) as player:
-        moves, bowls = "", [player.bowl()]
+    with Player("--save", file, *sauce_option(sauce), str(seed)) as player:
+        moves, bowls = "", [shown_bowl(player)]
         while player.keys():
             if moves and dice.random() < 0.15:
                 count = dice.randint(1, min(len(moves), 4))
                 moves, bowls = moves[:-count], bowls[:-count]
                 player.say(f"undo {count}")
-                assert player.bowl() == bowls[-1], player.answer
+                assert shown_bowl(player) == bowls[-1], player.answer
             else:
                 moves += dice.choice(player.keys())
                 player.say(moves[-1])
-                bowls.append(player.bowl())
-            assert file.read_text() == f"{heading}\n{moves}\n"
+                bowls.append(shown_bowl(player))
+            assert file.read_text() == saved_game(seed, sauce, moves)
         player.kill()
 
     with Player("--save", file) as player:
-        assert player.bowl() == bowls[-1], player.answer
-        check_hint_leads_to_win(player)
+        assert shown_bowl(player) == bowls[-1], player.answer
+        check_hints_win_after_undoing(player, player.hinted_undo())
 
 
-def check_long_loss(file):
-    file.write_text(f"bowl 5\n{LONG_LOSS}\n")
+def check_recorded_loss(file, seed, sauce, moves, to_undo, times_asked=1):
+    """Resumes a long game that was lost, and goes back as far as the hint says, to win."""
+    file.write_text(saved_game(seed, sauce, moves))
     with Player("--save", file) as player:
-        assert "undo 165." in player.say("hint")
-        check_hint_leads_to_win(player)
-
-
-def check_large_loss(file):
-    file.write_text(f"bowl 24 sauce 101\n{LARGE_LOSS}\n")
-    with Player("--save", file) as player:
-        assert check_hint_leads_to_win(player) == 181
+        for _ in range(times_asked):
+            assert player.hinted_undo() == to_undo, player.answer
+        check_hints_win_after_undoing(player, to_undo)
 
 
 def check_refused(file, reason):
@@ -130,11 +102,15 @@ def check_odd_files(folder):
     assert (folder / "huge").read_text() == huge and not any((folder / "games").iterdir())
 
 
-with tempfile.TemporaryDirectory() as scratch:
-    check_odd_files(pathlib.Path(scratch))
-    check_long_loss(pathlib.Path(scratch, "long"))
-    check_large_loss(pathlib.Path(scratch, "large"))
-    for number in [*range(10), 2**64 - 1]:
-        check_lost_game(pathlib.Path(scratch, str(number)), number)
-    for number, amount in [(1, 10), (7, 20), (30, 65), (17, 105)]:
-        check_lost_game(pathlib.Path(scratch, f"sauce {amount}"), number, amount)
+def main(scratch):
+    check_odd_files(scratch)
+    check_recorded_loss(scratch / "long", 5, 60, LONG_LOSS, to_undo=165, times_asked=2)
+    check_recorded_loss(scratch / "large", 24, 101, LARGE_LOSS, to_undo=181)
+    for seed in [*range(10), 2**64 - 1]:
+        check_lost_game(scratch / str(seed), seed)
+    for seed, sauce in [(1, 10), (7, 20), (30, 65), (17, 105)]:
+        check_lost_game(scratch / f"sauce {sauce}", seed, sauce)
+
+
+with tempfile.TemporaryDirectory() as folder:
+    main(pathlib.Path(folder))

@@ -1,6 +1,5 @@
 #!/usr/bin/env python3
 """Plays the built program through a pipe, and checks the rules from what it prints alone."""
-import os
 import pathlib
 import random
 import re
@@ -8,7 +7,8 @@ import subprocess
 import zlib
 from concurrent.futures import ThreadPoolExecutor
 
-PROGRAM = os.environ["PROGRAM"]
+from player import PROGRAM, Player, by_hint, sauce_option
+
 INSETS = [3, 1, 0, 0, 0, 1, 3]
 BOWL = {(x, y) for y, inset in enumerate(INSETS) for x in range(inset, 15 - inset)}
 WARNINGS = {"BROKEN": "BREAKS", "SPENT": "SPENDS", "SEALED": "SEALS"}
@@ -95,32 +95,16 @@ def is_still(before, after):
 
 def play(seed, choose, sauce=60):
     """Plays to an ending, and returns the last screen's text."""
-    options = [] if sauce == 60 else ["--sauce", str(sauce)]
-    with subprocess.Popen(
-        [PROGRAM, *options, str(seed)], stdin=subprocess.PIPE, stdout=subprocess.PIPE, text=True
-    ) as game:
-
-        def read_to_prompt():
-            text = ""
-            while line := game.stdout.readline():
-                text += line
-                if line.startswith("["):
-                    return text
-            raise AssertionError(f"bowl {seed} ended with no prompt")
-
-        def say(line):
-            print(line, file=game.stdin, flush=True)
-            return read_to_prompt()
-
-        screen = Screen(read_to_prompt())
+    with Player(*sauce_option(sauce), str(seed)) as player:
+        screen = Screen(player.answer)
         assert not screen.walls and not screen.sizes
         assert f"With {sauce} oil in walls" in screen.text
         poured = in_walls = 0
         last_held_turn = 0
         squeezes = []
         while screen.keys:
-            key = choose(screen, say)
-            before, screen = screen, Screen(say(key))
+            key = choose(player, screen)
+            before, screen = screen, Screen(player.say(key))
             where = f"bowl {seed}:\n{before.text}{screen.text}"
             assert len(screen.marks) == (screen.announced > 0), where
             if "ESCAPED" not in screen.text:
@@ -161,12 +145,12 @@ def play(seed, choose, sauce=60):
             if is_shut_in and not before.says_shut_in:
                 due = "SHUTS"
             assert before.warnings.get(key) == due, where
-    assert game.returncode == 0
+    assert player.returncode == 0
     return screen.text
 
 
-def by_hint(_screen, say):
-    return re.search(r"try \[(.)\]", say("hint"))[1]
+def following_hints(player, _screen):
+    return by_hint(player)
 
 
 def side_by_side(job, seeds):
@@ -175,23 +159,23 @@ def side_by_side(job, seeds):
         return list(pool.map(job, seeds))
 
 
-for last_screen in side_by_side(lambda seed: play(seed, by_hint), [*range(15), 2**64 - 1]):
+for last_screen in side_by_side(lambda seed: play(seed, following_hints), [*range(15), 2**64 - 1]):
     assert "ESCAPED" in last_screen, last_screen
 
 dice = random.Random(1)
 for seed in range(15):
-    play(seed, lambda screen, _say: dice.choice(screen.keys))
+    play(seed, lambda _player, screen: dice.choice(screen.keys))
 
 keys = iter("sssasaa...w.dl")
-assert "BROKEN" in play(8, lambda _screen, _say: next(keys, "."))  # This game shuts you in.
+assert "BROKEN" in play(8, lambda _player, _screen: next(keys, "."))  # This game shuts you in.
 
 
 def squeezing_on(turn):
     """Follows the hints into a busy bowl, squeezes, and then plays at random."""
 
-    def choose(screen, say):
+    def choose(player, screen):
         if screen.turn < turn:
-            return by_hint(screen, say)
+            return by_hint(player)
         return "l" if screen.turn == turn else dice.choice(screen.keys)
 
     return choose
@@ -206,11 +190,11 @@ def check_hints_after(opening):
     seed, first_key = opening
     last_turns = set()
 
-    def choose(screen, say):
+    def choose(player, screen):
         if screen.turn == 0:
             return first_key
-        key, turns = re.search(r"try \[(.)\]\. I know a way out in (\d+)", say("hint")).groups()
-        last_turns.add(screen.turn + int(turns))
+        key, turns = player.hinted_move()
+        last_turns.add(screen.turn + turns)
         return key
 
     last_screen = Screen(play(seed, choose))
@@ -228,16 +212,16 @@ side_by_side(
 )
 
 for sauce in [10, 11, 20, 37, 59, 61, 75, 85]:
-    for last_screen in side_by_side(lambda seed: play(seed, by_hint, sauce), [0, 7, 8, 16]):
+    for last_screen in side_by_side(lambda seed: play(seed, following_hints, sauce), [0, 7, 8, 16]):
         assert "ESCAPED" in last_screen, last_screen
-    play(16, lambda screen, _say: dice.choice(screen.keys), sauce)
+    play(16, lambda _player, screen: dice.choice(screen.keys), sauce)
 
 
 def fingerprint(seed):
     """Sums up every pour of a long game. It asks for no hints, since those are free to change."""
     pours = []
 
-    def choose(screen, _say):
+    def choose(_player, screen):
         if screen.announced:
             pours.append(
                 (screen.turn, screen.spoon, screen.marks, screen.announced_letter, screen.announced)
