@@ -342,18 +342,14 @@ pub fn Game.play(edit self, move: Move) -> List<Event> {
 
   // The only new oil is the pour that was announced, which lands where it said, unless you left.
   claim if succeeds {
-    if old @announced is some(pour) and @you != @spoon {
+    if old @announced is some(pour) and (old self).action_for(move) is not :escape {
       @mixture.poured == old @mixture.poured + pour.drop.size
         and @mixture.tiles[pour.cell] is :drop(landed)
         and landed.size >= pour.drop.size
-    } else if old @announced is none {
+    } else {
       @mixture.poured == old @mixture.poured
     }
   }
-
-  // That leaves the turn on which you leave, which can't lose oil or add any other.
-  claim @mixture.poured == old @mixture.poured
-    or (old @announced is some(pour) and @mixture.poured == old @mixture.poured + pour.drop.size)
 
   // However the game ends, no pour is left announced, since it could never land.
   claim if succeeds and @ending is not none { @announced is none }

@@ -136,7 +136,6 @@ fn joined(tile: Tile, arriving: Drop) -> Tile {
 pub fn Mixture.pour(edit self, cell: Cell, drop: Drop) {
   require @tiles[cell].admits_oil()
   claim @poured == old @poured + drop.size and same_walls(self, old self)
-  claim @tiles[cell] is :drop(landed) and landed.size == (old @tiles)[cell].oil() + drop.size
   claim has_arrived(drop, (old @tiles)[cell], @tiles[cell])
     and same_except(self, old self, cell, cell)
 
@@ -159,8 +158,6 @@ pub fn Mixture.slide(edit self, from: Cell, to: Cell) {
 pub fn Mixture.cut(edit self, cell: Cell, spill: Cell) {
   require @tiles[cell] is :drop(large) and not large.is_small() and @tiles[spill] is :wet
   claim @poured == old @poured and same_walls(self, old self)
-  claim @tiles[cell] is :drop(near) and near.size < (old @tiles)[cell].oil()
-  claim @tiles[spill] is :drop(far) and far.size < (old @tiles)[cell].oil()
   claim are_halves((old @tiles)[cell], @tiles[cell], @tiles[spill])
   claim same_except(self, old self, cell, spill)
 
@@ -174,9 +171,7 @@ pub fn Mixture.coat(edit self, cell: Cell) {
   require @tiles[cell] is :drop(small) and small.is_small()
   claim @poured == old @poured
   claim @tiles[cell] is :wall(oil) and oil == (old @tiles)[cell].oil()
-  claim every other in 0..cell_count {
-    if other != cell { @tiles[other] == (old @tiles)[other] }
-  }
+  claim same_except(self, old self, cell, cell)
 
   @tiles[cell] = :wall(@tiles[cell].oil())
 }

@@ -2,7 +2,7 @@
 part proofs/sliding
 
 import ./grid { Cell, Direction, Distances, cell_count, is_beside, is_inside, is_slantwise }
-import ./mixture { Mixture, is_open, oil_in, same_obstacles, same_walls }
+import ./mixture { Mixture, is_open, oil_in, same_obstacles }
 import ./species { Species }
 
 // `drunk` is the yolk that creatures took, and `merges` has the cells where some of them merged.
@@ -58,15 +58,7 @@ fn next_step(
   spoon: Cell,
   steps: Distances,
 ) -> Cell? {
-  // It's one step, toward you, and only a glint's can be slantwise.
-  claim if result is some(to) { to != you and steps[to] < steps[from] }
-  claim if result is some(to) {
-    (grid.column(to) - grid.column(from)).abs() <= 1 and (grid.row(to) - grid.row(from)).abs() <= 1
-  }
-
-  claim if result is some(to) and species != :glint { grid.steps_apart(from, to) == 1 }
-
-  // It takes a step whenever it has one.
+  // It takes a step whenever it has one, and only one that `may_step` allows.
   claim if result is some(to) {
     may_step(mixture, species, from, to, you, steps)
   } else {
@@ -153,8 +145,7 @@ spec fn thirst_toward(direction: Direction, you: Cell, mixture: Mixture, spared:
 
 // The creatures in the `resting` cells neither step nor drink.
 pub fn advance(edit mixture: Mixture, you: Cell, spoon: Cell, resting: [Cell] = []) -> Advance {
-  claim mixture.poured == old mixture.poured and same_walls(mixture, old mixture)
-  claim same_obstacles(mixture, old mixture)
+  claim mixture.poured == old mixture.poured and same_obstacles(mixture, old mixture)
   claim has_stepped(old mixture, mixture, you, resting)
   claim if (old mixture).tiles[you] is not :drop(_) {
     mixture.tiles[you] == (old mixture).tiles[you]
