@@ -17,7 +17,8 @@ pub type Bowl { pub readonly jug: Jug, pub readonly solution: List<Move> }
   // Every bowl can be set and escaped.
   claim is_won_by(@jug, @solution)
 
-// A narrow search is quick, and passes only the bowls that don't take deep planning.
+// A narrow search is quick, and passes only the bowls that don't take deep planning. Like the
+// search's weights, this width decides every seed's bowl.
 const beam_width = 24
 
 // About half of all drafts pass, so it's most unlikely that a seed runs out of them.

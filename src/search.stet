@@ -1,5 +1,9 @@
 // Looks for a way to win, by playing many games a turn at a time and keeping the most promising.
 // It can miss one, so finding none doesn't show that the game is lost.
+//
+// Players rely on just which wins it finds and misses. A seed's bowl is the first draft that it
+// wins, and a saved game resumes only in that bowl, at a sauce that it wins. So changing a weight,
+// a limit or the order of the moves here can change bowls, hints and which saved games resume.
 import parallel
 import ./game { Game, Move }
 import ./grid
@@ -27,13 +31,15 @@ table blows_needed(size: Int) -> Int {
 }
 
 // A large sauce is mostly lost for want of yolk, so it pays to coat creatures of the largest size
-// that can be, and to leave ones that can be cut into those.
+// that can be, and to leave ones that can be cut into those. These weights decide which large
+// sauces are served, and so which of their saved games resume.
 fn thrift(game: Game) -> Int {
   waste = game.mixture.drop_cells().sum(cell => (-game.drop_in(cell).size).floor_mod(largest_small))
   30 * game.yolk + 5 * min(game.mixture.set_oil(), game.jug.sauce) - 15 * waste
 }
 
-// Guesses how well a game is going. The weights were found by trial.
+// Guesses how well a game is going. The weights were found by trial. Leave them and
+// `blows_needed` as they are: they decide every seed's bowl, and so which saved games resume.
 fn promise(game: Game) -> Int {
   var score = 15 * game.yolk + 10 * min(game.mixture.set_oil(), game.jug.sauce)
   steps = sliding.steps_to(game.you, game.mixture)
@@ -42,16 +48,24 @@ fn promise(game: Game) -> Int {
   }
 
   if game.is_set() { score += 600 - 60 * game.steps_to_spoon()[game.you] }
+
+  // Bowls are dealt at the usual sauce, so thrift there would change them. A smaller sauce has no
+  // need of it, since it takes less yolk, and the bowl's own way out wins it if the search misses.
   if game.jug.sauce > usual_sauce { score += thrift(game) }
+
   elbow_room = grid.cells.count(cell => steps[cell] <= 3)
   score + elbow_room
 }
+
+// Bowls are dealt, and hints are found, with 4 lines to a cell. But the bowl has only 89 cells, so
+// that could never fill the widest beams. Those get enough to be filled from 50 cells.
+fn most_lines_in_a_cell(beam_width: Size) -> Size { max(4, beam_width / 50) }
 
 // Keeps the best lines, but only a few for each cell that you could be in. Otherwise near copies of
 // one line would crowd out the rest, and all meet the same end.
 fn most_promising(take lines: List<Line>, beam_width: Size) -> List<Line> {
   lines.sort_by_int(line => -line.promise)
-  most_in_a_cell = max(4, beam_width / 50)
+  most_in_a_cell = most_lines_in_a_cell(beam_width)
   var kept = List<Line>(), kept_by_cell = List.filled(grid.cell_count, List<Size>())
   for line in take lines {
     if kept.size == beam_width { break }
@@ -74,7 +88,9 @@ fn Line.continuations(self) -> List<Line> {
   })
 }
 
-// A beam no wider than this isn't worth sharing among the cores.
+// A beam no wider than this isn't worth sharing among the cores. This number changes only the
+// speed, since the lines come back in the same order either way. It needn't equal the width of a
+// hint's beam, though a hint would start to use every core if this were less.
 const narrow_beam = 100
 
 fn continuations_of(beam: [Line]) -> List<Line> {
