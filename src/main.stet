@@ -28,11 +28,17 @@ fn print(lines: [Text]) {
   for line in lines { Console.print(line) }
 }
 
-data Sitting { seed: u64, sauce: Sauce, session: Session }
+// The session knows its sauce and its moves, but not always its seed. A seed with no good draft is
+// dealt the house bowl, whose jug has another, and FILE has to name the one that was dealt from.
+data Sitting { seed: u64, session: Session }
 
-data NoWayOut { given_seed: u64?, sauce: Sauce }
+fn Sitting.saved_game(self) -> SavedGame {
+  SavedGame { seed: @seed, sauce: @session.game.jug.sauce, moves: @session.moves }
+}
 
-NoWayOut is Shown {
+data RefusedSauce { given_seed: u64?, sauce: Sauce }
+
+RefusedSauce is Shown {
   fn text(self) -> LogLine {
     bowls: LogLine = if @given_seed is some(seed) { "bowl {seed}" } else { "any of {picks} bowls" }
     "no way was found to win {bowls} at {@sauce}. Try another sauce or bowl. Up to {usual_sauce} always works."
@@ -61,7 +67,7 @@ fn resume(file: cli.File, given_seed: u64?, given_sauce: Sauce?) -> Sitting? {
     else fail error.other("{file}: no way was found to win its bowl with sauce {saved.sauce}")
   session = Session.resume(dealt, saved.moves)
     else fail error.other("{file}: it has a move that the rules refuse")
-  Sitting { seed: saved.seed, sauce: saved.sauce, session }
+  Sitting { seed: saved.seed, session }
 }
 
 fn start(options: Options) -> Sitting {
@@ -74,16 +80,14 @@ fn start(options: Options) -> Sitting {
   for _ in 0..tries {
     seed = options.seed else u64(Random.below(picked_seeds))
     if bowl.deal(seed).with_sauce(sauce) is some(dealt) {
-      return Sitting { seed, sauce, session: Session.new(dealt) }
+      return Sitting { seed, session: Session.new(dealt) }
     }
   }
 
-  fail NoWayOut { given_seed: options.seed, sauce }
+  fail RefusedSauce { given_seed: options.seed, sauce }
 }
 
-fn Sitting.save(self, file: cli.File) {
-  io.save(file.path(), SavedGame { seed: @seed, sauce: @sauce, moves: @session.moves }.contents())
-}
+fn Sitting.save(self, file: cli.File) { io.save(file.path(), @saved_game().contents()) }
 
 fn play(options: Options) {
   // Without --save, no file is touched.
@@ -117,7 +121,7 @@ claim never uses files except [io.stat, io.read, io.save, io.stdin, io.Reader.re
 fn main() -> u8 {
   options = cli.read<Options>("thickening") catch e { return cli.report(e) }
   play(options) catch e {
-    if e is NoWayOut(why) { return io.report(2, "thickening: --sauce: {why}") }
+    if e is RefusedSauce(why) { return io.report(2, "thickening: --sauce: {why}") }
     return io.report(1, "thickening: {e}")
   }
 

@@ -379,7 +379,7 @@ test "a refused sauce says what to try, and doesn't blame your yolk" with scenar
 }
 
 // Most sauces that are refused take too long to find out here.
-test "any refusal of a sauce names it and the bowl, and says what to try" (why: NoWayOut) {
+test "any refusal of a sauce names it and the bowl, and says what to try" (why: RefusedSauce) {
   bowls = if why.given_seed is some(seed) { "bowl {seed}" } else { "any of 3 bowls" }
   advice = "Try another sauce or bowl. Up to 60 always works."
   expect "{why}" == "no way was found to win {bowls} at {why.sauce}. {advice}"
@@ -414,7 +414,12 @@ test "if a picked bowl can't take the sauce, another is picked" with scenarios {
   set_time_limit(480s)
   for seed in [5, 16] { Random.below.answer_next(seed) }
   sitting = start(Options { seed: none, save: none, sauce: 85 })
-  expect sitting.seed == 16 and sitting.sauce == 85
+  expect sitting.saved_game() == SavedGame { seed: 16, sauce: 85 }
+}
+
+test "a seed that's dealt the house bowl is saved as itself" {
+  sitting = Sitting { seed: 99, session: Session.new(bowl.deal(99, drafts: 0)) }
+  expect sitting.session.game.jug.seed != 99 and sitting.saved_game() == SavedGame { seed: 99 }
 }
 
 test "undo and again keep the sauce in the file" with scenarios {
