@@ -8,10 +8,10 @@ The rules of play hold of the moves that remain after `undo` or `again`.
 3. A creature that I coat is a wall forever, and there are no other walls.
 4. Every pour is announced a turn ahead, and lands just as it was announced. I'm shown that before I
    type the line on which it lands.
-5. Oil takes at most one step for each of mine, toward me, and takes it if it's awake and has one. It
-   never enters a sour cell or the spoon's.
-6. I have two wedges of lemon. On the turn of a squeeze and for my next three moves, no oil slides or
-   drinks, whenever it was poured.
+5. Oil takes at most one step for each of mine, toward me, and takes it if it's awake and has one.
+   It never enters a sour cell or the spoon's.
+6. I have two wedges of lemon. On the turn of a squeeze and for my next three moves, no oil slides
+   or drinks, whenever it was poured.
 7. The sauce sets exactly when the oil in walls reaches the number that I'm shown, and the spoon
    takes me only once it's set.
 8. The sauce breaks when one creature grows past the size that I'm shown, and at no other time. I'm
@@ -54,9 +54,11 @@ The rules of play hold of the moves that remain after `undo` or `again`.
   second wedge starts the count again at three, and `again` ends the hold.
 
 **Endings**
-- Oil doesn't move, drink or land on the turn that you leave. A pour that was announced is called off.
+- Oil doesn't move, drink or land on the turn that you leave. A pour that was announced is called
+  off.
 - Coating with your last yolk loses. You're told once too little is left to set the sauce.
-- If several endings come at once, a broken sauce comes first, then no yolk, and then being sealed in.
+- If several endings come at once, a broken sauce comes first, then no yolk, and then being sealed
+  in.
 - A turn that sets the sauce and loses doesn't tell of the setting. Once the game has ended, a set
   sauce's gauge reads just `SET`.
 - A coat that would shut you in but loses at once has only the warning that it loses. While you're
@@ -64,11 +66,13 @@ The rules of play hold of the moves that remain after `undo` or `again`.
 
 **What you type**
 - In a line of several moves, only the first can cut, coat, squeeze, cost yolk or lose. The rest
-  also stop at an announcement. A line with any unknown letter, or a refused first move, plays nothing.
+  also stop at an announcement. A line with any unknown letter, or a refused first move, plays
+  nothing.
 - `quit`, `again` and `undo` have to be typed in full. Capitals don't matter in any line. An empty
   line or `look` shows the bowl again, and `wait`, `lemon` and `?` stand for `.`, `l` and `help`.
-- The N of `undo N` is digits after one or more spaces, and at least 1. It may have leading zeros and
-  be of any length. Any other form is an unknown word. An N that's more than the turn changes nothing.
+- The N of `undo N` is digits after one or more spaces, and at least 1. It may have leading zeros
+  and be of any length. Any other form is an unknown word. An N that's more than the turn changes
+  nothing.
 
 **Hints and the notebook**
 - A hint keeps to a way out that it has found for as long as you do. Otherwise it searches, without
@@ -87,8 +91,8 @@ The rules of play hold of the moves that remain after `undo` or `again`.
   picked bowls have all refused it.
 - A `--sauce` outside 10 to 120 exits with 2 before FILE is looked at. If FILE exists, any other N
   that's wrong for it is a refusal of FILE, which exits with 1.
-- FILE can have no capitals, extra spaces, carriage returns or leading zeros. Its number has to equal
-  any SEED that's given, even if the two share a bowl.
+- FILE can have no capitals, extra spaces, carriage returns or leading zeros. Its number has to
+  equal any SEED that's given, even if the two share a bowl.
 - FILE is written before the greeting of a resumed game too, so one that can't be written stops the
   program at once. An answer that doesn't change the game writes nothing.
 - A seed is a whole number from 0 to 2^64 - 1.
