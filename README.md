@@ -111,9 +111,9 @@ These hold for every turn and every line that the program finishes. After `undo`
 hold of the moves that remain. The rules of a turn are written out in src/rules.stet.
 
 - **Oil is never lost.** The creatures and walls add up to all that was poured. A cut makes halves.
-- **Oil takes one step a turn** toward you if it has one, and never two, unless it was just cut,
-  lemon holds it or you leave. Only a Glint steps slantwise, and only a Mope balks at a way to you.
-  Oil is never in your cell, the spoon's or a sour one.
+- **Oil never takes two steps in a turn.** It takes one toward you if it has one, unless it was just
+  cut, lemon holds it or you leave. Only a Glint steps slantwise, and only a Mope balks at a way to
+  you. Oil is never in your cell, the spoon's or a sour one.
 - **A wall never changes,** and each new one was a small creature beside you.
 - **Your yolk only dwindles,** by just what a coat and the creatures beside you take.
 - **You have two wedges of lemon.** No oil slides or drinks on a squeeze or for your next three
@@ -137,8 +137,8 @@ hold of the moves that remain. The rules of a turn are written out in src/rules.
 
 Two more rules are checked on every run, and it's proved that neither check is skipped.
 
-- **Your bowl can be set and escaped** at your N. Before it's served, a search finds
-  winning moves, and they're replayed by the real rules.
+- **Your bowl can be set and escaped** at your N. Before it's served, a search finds winning moves,
+  and they're replayed by the real rules.
 - **FILE is accepted only in the very form that's written.**
 
 ## What's only tested
